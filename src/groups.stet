@@ -35,6 +35,12 @@ pub fn Groups.add(edit self, outcome: Outcome) {
   @target_count += 1
 }
 
+pub fn Groups.add_all(edit self, outcomes: [Outcome]) {
+  claim @outcomes == old @outcomes + outcomes
+
+  for outcome in outcomes { @add(outcome) }
+}
+
 // A group never mixes exit statuses, and no target is in two groups.
 pub proof fn groups_never_mix(groups: Groups, outcome: Outcome, a: Int, b: Int) {
   require groups.members.has(outcome)

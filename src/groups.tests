@@ -1,6 +1,6 @@
 fn fold(outcomes: [Outcome]) -> List<List<Int>> {
   var groups = Groups.new()
-  for outcome in outcomes { groups.add(outcome) }
+  groups.add_all(outcomes)
   groups.members.values()
 }
 

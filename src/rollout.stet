@@ -1,0 +1,122 @@
+// The state of a run: which targets go next, and whether any may.
+import ./groups { Groups }
+import ./outcome { Outcome }
+import ./policy { Policy }
+
+// The targets from `start` up to, but not including, `end`. Waves are numbered from 1.
+pub data Wave { number: Size, start: Size, end: Size } where start < end
+
+pub fn Wave.size(self) -> Size { @end - @start }
+
+// The targets that have been judged are in `groups`, and all the later ones are yet to start.
+pub type Rollout {
+  pub readonly policy: Policy,
+  pub readonly target_count: Size,
+  pub readonly groups: Groups,
+  pub readonly waves_judged: Size = 0,
+  pub readonly last_wave_size: Size = 0,
+  pub readonly failures: Size = 0,
+  pub readonly unfamiliar: Size = 0,
+}
+  claim @groups.target_count <= @target_count
+  claim @failures == @groups.outcomes.count(outcome => outcome.status is not :exited(0))
+
+  // Two successes can't differ without that being counted.
+  claim if @unfamiliar == 0 { successes_agree(@groups.outcomes) }
+
+pub spec fn successes_agree(outcomes: [Outcome]) -> Bool {
+  every a in outcomes {
+    every b in outcomes {
+      if a.status is :exited(0) and b.status is :exited(0) { a == b }
+    }
+  }
+}
+
+pub fn Rollout.new(policy: Policy, target_count: Size) -> Rollout {
+  claim result.policy == policy and result.target_count == target_count
+  claim result.judged() == 0 and result.unfamiliar == 0
+
+  Rollout { policy, target_count, groups: Groups.new() }
+}
+
+pub fn Rollout.judged(self) -> Size { @groups.target_count }
+
+pub fn Rollout.has_too_many_failures(self) -> Bool {
+  @policy.max_failures.is_passed(@failures, @judged())
+}
+
+pub fn Rollout.has_too_many_unfamiliar(self) -> Bool {
+  @policy.max_unfamiliar.is_passed(@unfamiliar, @judged())
+}
+
+pub fn Rollout.is_over_limit(self) -> Bool {
+  @has_too_many_failures() or @has_too_many_unfamiliar()
+}
+
+// Returns the wave that may start now. It stays the same until it has been judged.
+pub fn Rollout.next_wave(self) -> Wave? {
+  claim (result is none)
+    == (@judged() == @target_count
+      or @policy.max_failures.is_passed(@failures, @judged())
+      or @policy.max_unfamiliar.is_passed(@unfamiliar, @judged()))
+
+  // No target is skipped, and none is run again.
+  claim if result is some(wave) { wave.start == @judged() and wave.end <= @target_count }
+
+  if @is_over_limit() or @judged() == @target_count { return none }
+  size = @policy.wave_size(@last_wave_size, @target_count - @judged())
+  Wave { number: @waves_judged + 1, start: @judged(), end: @judged() + size }
+}
+
+// Takes the outcomes of the next wave's targets, in order.
+pub fn Rollout.judge(edit self, wave: [Outcome]) {
+  proved require @judged() + wave.size <= @target_count
+  claim @groups.outcomes == old @groups.outcomes + wave
+  claim @policy == old @policy and @target_count == old @target_count
+  claim @unfamiliar == old @unfamiliar + count_unfamiliar(old @groups, wave)
+
+  @unfamiliar += count_unfamiliar(@groups, wave)
+  @failures += wave.count(outcome => not outcome.is_success())
+  @groups.add_all(wave)
+  @waves_judged += 1
+  @last_wave_size = wave.size
+}
+
+// Counts the successes that no earlier wave had. A failure has its own limit, so it isn't counted
+// here too. While there's no earlier success to compare with, the wave's most common one stands in.
+pub fn count_unfamiliar(earlier: Groups, wave: [Outcome]) -> Size {
+  claim if earlier.outcomes.any(outcome => outcome.status is :exited(0)) {
+    result
+      == wave.count(outcome => outcome.status is :exited(0) and not earlier.outcomes.has(outcome))
+  }
+
+  claim if result == 0 and successes_agree(earlier.outcomes) {
+    successes_agree(earlier.outcomes + wave)
+  }
+
+  if earlier.members.any((outcome, _) => outcome.is_success()) {
+    return wave.count(outcome => outcome.is_success() and not earlier.members.has(outcome))
+  }
+
+  usual = most_common_success(wave) else return 0
+  wave.count(outcome => outcome.is_success() and outcome != usual)
+}
+
+fn most_common_success(wave: [Outcome]) -> Outcome? {
+  claim (result is none) == every outcome in wave { not outcome.is_success() }
+
+  var counts = Map<Outcome, Int>()
+  for outcome in wave { counts.increment(outcome) }
+  copy wave.filter(outcome => outcome.is_success()).max_by(outcome => counts[outcome])
+}
+
+// With the default limits, the command reaches more targets only while every one so far has
+// succeeded with the very same result.
+pub proof fn strict_run_only_widens_on_agreement(rollout: Rollout) {
+  require rollout.policy.max_failures == :count(0), rollout.policy.max_unfamiliar == :count(0)
+  claim if rollout.next_wave() is not none {
+    every outcome in rollout.groups.outcomes {
+      outcome.status is :exited(0) and outcome == rollout.groups.outcomes[0]
+    }
+  }
+}

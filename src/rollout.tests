@@ -1,0 +1,64 @@
+import ./policy { Limit }
+
+// Each letter is one target. A small letter succeeds and prints itself, and a capital fails.
+fn outcome_of(letter: u8) -> Outcome {
+  Outcome { status: :exited(if letter is 'A'..='Z' { 1 } else { 0 }), stdout: [letter] }
+}
+
+fn run(policy: Policy, letters: Str) -> Rollout {
+  var rollout = Rollout.new(policy, letters.size)
+  while rollout.next_wave() is some(wave) {
+    rollout.judge(letters.bytes[wave.start..wave.end].map(letter => outcome_of(letter)))
+  }
+
+  rollout
+}
+
+// Returns how many targets ran, how many failed and how many were unfamiliar. The waves have 2, 4
+// and 8 targets.
+fn tally(
+  letters: Str,
+  max_failures: Limit = :count(0),
+  max_unfamiliar: Limit = :count(0),
+) -> (Int, Int, Int) {
+  rollout = run(Policy { first_wave: 2, max_failures, max_unfamiliar }, letters)
+  (rollout.judged(), rollout.failures, rollout.unfamiliar)
+}
+
+test "targets that agree all run" { expect tally("aaaaaaaaa") == (9, 0, 0) }
+
+test "a failure halts the run after its whole wave" { expect tally("aaXaaaaaa") == (6, 1, 0) }
+
+test "a wave that agrees with itself but not with the earlier ones halts the run" {
+  expect tally("aabbbbaaa") == (6, 0, 4)
+}
+
+test "a first wave that disagrees with itself halts the run" {
+  expect tally("abaaaaaaa") == (2, 0, 1)
+  expect run(Policy { first_wave: 5 }, "abbcba").unfamiliar == 2
+}
+
+test "a first wave that fails alike halts the run" { expect tally("XXaaaaaaa") == (2, 2, 0) }
+
+test "a tolerated failure isn't unfamiliar too, and still counts when it comes again" {
+  expect tally("aaXaaaaaX", max_failures: :count(1)) == (9, 2, 0)
+}
+
+test "the first successes aren't unfamiliar after a wave of tolerated failures" {
+  expect tally("XXaaaaaaa", max_failures: :count(2)) == (9, 2, 0)
+}
+
+test "a tolerated result is familiar from the next wave on" {
+  expect tally("aabaaabbb", max_unfamiliar: :count(1)) == (9, 0, 1)
+}
+
+test "the limits cover the whole run, and not each wave" {
+  expect tally("abaacaaaa", max_unfamiliar: :count(1)) == (6, 0, 2)
+}
+
+test "a share is of the targets that have run, and not of them all" {
+  expect tally("aaXaaaaaaaaaaaaaaaaa", max_failures: :percent(10)) == (6, 1, 0)
+  expect tally("aaXaaaaaaaaaaaaaaaaa", max_failures: :percent(20)) == (20, 1, 0)
+}
+
+test "a run with no targets has no wave" { expect tally("") == (0, 0, 0) }
