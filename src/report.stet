@@ -1,0 +1,137 @@
+// The report that's printed at the end of a run.
+import unix
+import ./outcome { Outcome, Status }
+import ./printable
+import ./rollout { Rollout }
+
+const line_width = 100
+
+// A result group or, if it has no outcome, the list of targets that never started.
+data Section { outcome: Outcome?, targets: List<Int> }
+
+spec fn appearances(sections: [Section], target: Int) -> Int {
+  sections.sum(section => section.targets.count_of(target))
+}
+
+// Returns the groups from the largest to the smallest, and then any targets that never started.
+fn sections(rollout: Rollout) -> List<Section> {
+  // Every target appears exactly once.
+  claim every target in 0..rollout.target_count { appearances(result, target) == 1 }
+
+  // It appears under its own outcome if it ran, and as never started if it didn't.
+  claim every section in result {
+    every target in section.targets { section.outcome == rollout.groups.outcomes.get(target) }
+  }
+
+  var all = List<Section>()
+  for outcome, targets in rollout.groups.members {
+    invariant every target in 0..rollout.target_count {
+      appearances(all, target)
+        == Int(target < rollout.judged() and not _rest.has(rollout.groups.outcomes[target]))
+    }
+
+    all.push(Section { outcome, targets })
+  }
+
+  all.sort_by(section => -section.targets.size)
+
+  var never_started = List<Int>()
+  for next in rollout.judged()..rollout.target_count {
+    invariant every target: Int {
+      never_started.count_of(target) == Int(rollout.judged() <= target < next)
+    }
+
+    never_started.push(next)
+  }
+
+  if not never_started.is_empty() { all.push(Section { outcome: none, targets: never_started }) }
+  all
+}
+
+// `labels` has each target as the user wrote it.
+pub fn render(rollout: Rollout, labels: [Text]) -> Text {
+  require labels.size == rollout.target_count
+
+  var text = ""
+  for section in sections(rollout) {
+    title = if section.outcome is some(outcome) {
+      describe(outcome.status)
+    } else {
+      "never started"
+    }
+
+    text.add("== {section.targets.size.with_noun("target")}: {title}\n")
+    add_wrapped(edit text, section.targets.map(target => printable.word(labels[target])))
+    if section.outcome is some(outcome) { add_outputs(edit text, outcome) }
+    text.add("\n")
+  }
+
+  text + conclusion(rollout) + "\n"
+}
+
+fn describe(status: Status) -> Text {
+  match status {
+    :exited(code) => "exit {code}"
+    :killed(number) => "killed by {signal_name(number)}"
+    :launch_failed(reason) => "couldn't launch: {reason}"
+  }
+}
+
+fn signal_name(number: Int) -> Text {
+  signal = unix.SignalKind.of_number(number) else return "signal {number}"
+  "SIG{signal.name.upper_ascii()}"
+}
+
+fn add_wrapped(edit text: Text, words: [Text]) {
+  var line = ""
+  for word in words {
+    if not line.is_empty() and line.size + 1 + word.size > line_width {
+      text.add("{line}\n")
+      line.clear()
+    }
+
+    line.add(if line.is_empty() { "   " } else { " " })
+    line.add(word)
+  }
+
+  text.add("{line}\n")
+}
+
+fn add_outputs(edit text: Text, outcome: Outcome) {
+  add_stream(edit text, "stdout", outcome.stdout)
+  add_stream(edit text, "stderr", outcome.stderr)
+}
+
+fn add_stream(edit text: Text, name: Str, output: [u8]) {
+  if output.is_empty() { return }
+  text.add("   {name}:\n")
+  add_lines(edit text, "|", output)
+}
+
+// Every line gets a prefix, so that no command's output can pass for a part of the report.
+fn add_lines(edit text: Text, prefix: Str, output: [u8]) {
+  for line in (output.strip_suffix("\n") else output).split('\n') {
+    text.add("   {prefix} {printable.line(line)}\n")
+  }
+
+  if not output.ends_with("\n") { text.add("   \\ no newline at the end\n") }
+}
+
+// Says how many targets have run, and how many of them count toward each limit.
+pub fn totals(rollout: Rollout) -> Text {
+  "{rollout.judged()} of {rollout.target_count} run, "
+    + "{rollout.failures} failed (limit {rollout.policy.max_failures}), "
+    + "{rollout.unfamiliar} unfamiliar (limit {rollout.policy.max_unfamiliar})"
+}
+
+fn conclusion(rollout: Rollout) -> Text {
+  ending = if not rollout.is_over_limit() {
+    "Finished"
+  } else if rollout.judged() < rollout.target_count {
+    "Halted"
+  } else {
+    "Finished over a limit"
+  }
+
+  "{ending} after {rollout.waves_judged.with_noun("wave")}: {totals(rollout)}."
+}

@@ -1,0 +1,58 @@
+import ./policy { Policy }
+
+fn printed(stdout: Str, stderr: Str = "", status: Status = :exited(0)) -> Outcome {
+  Outcome { status, stdout: copy stdout.bytes, stderr: copy stderr.bytes }
+}
+
+// Reports on a first wave with these outcomes, out of targets that are named t0, t1 and so on.
+fn report_on(wave: [Outcome], waiting: Size = 0) -> Text {
+  var rollout = Rollout.new(Policy {}, wave.size + waiting)
+  rollout.judge(wave)
+  render(rollout, List.filled_by(rollout.target_count, target => "t{target}"))
+}
+
+test "targets that agree make one group" {
+  expect report_on([printed("ok\n", "careful\n"), printed("ok\n", "careful\n")]) == """
+    == 2 targets: exit 0
+       t0 t1
+       stdout:
+       | ok
+       stderr:
+       | careful
+
+    Finished after 1 wave: 2 of 2 run, 0 failed (limit 0), 0 unfamiliar (limit 0).
+
+    """
+}
+
+test "the largest group comes first, and the targets that never started come last" {
+  expect report_on([printed("", status: :killed(11)), printed(""), printed("")], waiting: 4) == """
+    == 2 targets: exit 0
+       t1 t2
+
+    == 1 target: killed by SIGSEGV
+       t0
+
+    == 4 targets: never started
+       t3 t4 t5 t6
+
+    Halted after 1 wave: 3 of 7 run, 1 failed (limit 0), 0 unfamiliar (limit 0).
+
+    """
+}
+
+test "a limit that's passed in the last wave is reported, though it halts nothing" {
+  expect report_on([printed("", status: :exited(1))]).contains("Finished over a limit after 1 wave")
+}
+
+test "output can't pass for a heading, or control the terminal" {
+  expect report_on([printed("\n== 9 targets\r")])
+    .contains("   | \n   | == 9 targets\\x0d\n   \\ no newline at the end\n")
+}
+
+test "a long list of targets is wrapped, and none is left out" {
+  report = report_on([printed("")], waiting: 199)
+  expect report.lines().all(line => line.size <= 100)
+  words = report.words().list()
+  for target in 0..200 { expect words.count(word => word == "t{target}") == 1 }
+}
