@@ -1,0 +1,55 @@
+// The command line.
+import cli
+import ./policy { Growth, Limit, Policy, WaveSize }
+import ./runner { Job }
+
+// Runs a command in many folders in widening waves, and folds matching results together.
+data Options {
+  first: WaveSize = 3,                // how many targets the first wave has
+  growth: Growth = 2,                 // how many times larger each wave is than the last
+  max_wave: WaveSize?,                // the most targets in one wave
+  max_failures: Limit = :count(0),    // halt above this many failures, as 3 or 10%
+  max_unfamiliar: Limit = :count(0),  // halt above this many unfamiliar results, as 3 or 10%
+  operands: List<Operand>,
+}
+
+type Operand =
+  | word(cli.Setting)  // a folder or, after --, a word of the command
+  | separator
+
+Options is cli.Cli {
+  max_failures as "--max-failures LIMIT", max_unfamiliar as "--max-unfamiliar LIMIT"
+}
+
+Operand is cli.Cli { word as "FOLDER", separator as "--" }
+
+// What the user asked for.
+pub data Request { folders: List<Path>, job: Job, policy: Policy }
+
+pub fn read() -> Request {
+  options = cli.read<Options>("fanfold")
+  var folders = List<Path>(), command = List<Text>(), is_in_command = false
+  for operand in options.operands {
+    match operand {
+      :separator => is_in_command = true
+      :word(word) if is_in_command => command.push(word.text())
+      :word(word) => folders.push("{word.setting()}")
+    }
+  }
+
+  if folders.is_empty() or command.is_empty() {
+    fail cli.invalid("fanfold", "expected FOLDER... -- COMMAND [ARGUMENT...]")
+  }
+
+  Request {
+    folders,
+    job: Job { program: command[0], arguments: command[1..] },
+    policy: Policy {
+      first_wave: options.first,
+      growth: options.growth,
+      max_wave: options.max_wave,
+      max_failures: options.max_failures,
+      max_unfamiliar: options.max_unfamiliar,
+    },
+  }
+}

@@ -1,0 +1,52 @@
+// The folders that the command runs in.
+import io
+import ./printable
+
+pub data Target {
+  label: Text,  // as the user wrote it
+  folder: Path,
+  name: Text,       // the last part of the label
+  real_path: Text,  // absolute, with links resolved
+}
+
+pub data Refused { reason: Text }
+
+// Checks all the folders before any is used, so that a slip in the last can't leave a run half
+// done.
+pub fn resolve_all(folders: [Path]) -> List<Target> {
+  var targets = List<Target>(), labels = Map<(Int, Int), Text>()
+  for folder in folders {
+    if not folder.is_valid() { fail Refused { reason: "a folder's name is empty" } }
+    label = folder.display()
+    stat = io.stat(folder) else refuse(label, "no such folder")
+    if stat.kind is not :folder { refuse(label, "not a folder") }
+
+    // A link or another spelling would have the command run twice in one folder.
+    if labels.get((stat.device, stat.inode)) is some(first) {
+      refuse(label, "the same folder as {printable.word(first)}")
+    }
+
+    labels[(stat.device, stat.inode)] = label
+    real_path = io.real_path(folder)
+    targets.push(Target { label, folder, name: name_of(label, real_path), real_path })
+  }
+
+  targets
+}
+
+fn refuse(label: Str, reason: Str) -> never {
+  fail Refused { reason: "{printable.word(label)}: {reason}" }
+}
+
+fn name_of(label: Str, real_path: Str) -> Text {
+  name = last_part(label)
+  if name is "." | ".." { last_part(real_path) } else { name }
+}
+
+fn last_part(path: Str) -> Text {
+  copy path.split('/').filter(part => part != "").last() else "/"
+}
+
+expect name_of("services/api/", "/srv/api-2") == "api"
+expect name_of(each(".", "logs/.."), "/srv/api") == "api"
+expect name_of("/", "/") == "/"

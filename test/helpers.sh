@@ -1,0 +1,24 @@
+# Shared by the scripts in this folder. Each starts in an empty folder, with the tool in $PROGRAM.
+
+fail() {
+  echo "$*"
+  exit 1
+}
+
+# Runs the tool, saves what it prints in the files out and err, and checks its exit code.
+expect_exit() {
+  expected_code=$1
+  shift
+  code=0
+  "$PROGRAM" "$@" > out 2> err || code=$?
+  [ "$code" = "$expected_code" ] || fail "$*: exit $code and not $expected_code: $(cat out err)"
+}
+
+expect_line() {
+  grep -qxF -- "$1" out || fail "expected the line '$1' in: $(head -c 4000 out)"
+}
+
+# Makes the folders svc-1 to svc-N, with their numbers padded to one width.
+make_fleet() {
+  mkdir $(seq -w 1 "$1" | sed 's/^/svc-/')
+}
