@@ -11,6 +11,10 @@ import ./rollout { Rollout }
 import ./runner { Job }
 import ./target { Target }
 
+// No process is started or signaled except as part of a wave.
+claim never uses programs except [runner.run_wave]
+claim never uses runner.run_wave except [roll_out]
+
 table ExitCode  | code: u8 {
   all_succeeded | 0
   some_failed   | 1
@@ -20,6 +24,18 @@ table ExitCode  | code: u8 {
 }
 
 fn roll_out(job: Job, targets: [Target], policy: Policy) -> Rollout {
+  // Every earlier wave has been judged, with an outcome for each of its targets.
+  claim before runner.run_wave(_, _) { Rollout.judge.calls.size == runner.run_wave.calls.size }
+  claim before Rollout.judge(_, outcomes) {
+    last runner.run_wave(_, wave) returned ended and ended == outcomes and ended.size == wave.size
+  }
+
+  // The targets that start are the ones that the rollout has just offered.
+  claim before runner.run_wave(_, starting) {
+    last Rollout.next_wave(_) returned some(wave)
+      and identical(starting, targets[wave.start..wave.end])
+  }
+
   var rollout = Rollout.new(policy, targets.size)
   while rollout.next_wave() is some(wave) {
     io.print_error("wave {wave.number}: starting {wave.size().with_noun("target")}")
