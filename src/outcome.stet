@@ -6,7 +6,7 @@ pub type Status =
   | killed(Int)          // with the signal's number
   | launch_failed(Text)  // with the reason
 
-// Two targets are folded together if their outcomes are equal.
+// Two targets are folded together if their outcomes are equal. Both streams have been masked.
 pub data Outcome { status: Status, stdout: List<u8> = [], stderr: List<u8> = [] }
 
 pub fn Outcome.is_success(self) -> Bool { @status is :exited(0) }

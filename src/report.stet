@@ -1,5 +1,6 @@
 // The report that's printed at the end of a run.
 import unix
+import ./mask
 import ./outcome { Outcome, Status }
 import ./printable
 import ./rollout { Rollout }
@@ -111,7 +112,7 @@ fn add_stream(edit text: Text, name: Str, output: [u8]) {
 // Every line gets a prefix, so that no command's output can pass for a part of the report.
 fn add_lines(edit text: Text, prefix: Str, output: [u8]) {
   for line in (output.strip_suffix("\n") else output).split('\n') {
-    text.add("   {prefix} {printable.line(line)}\n")
+    text.add("   {prefix} {printable.line(mask.without_markers(line))}\n")
   }
 
   if not output.ends_with("\n") { text.add("   \\ no newline at the end\n") }

@@ -1,13 +1,15 @@
 // Runs one wave: a child process for each target, all at once.
 import children { Children }
 import exec
+import ./capture { Capture }
+import ./mask { Masker }
 import ./outcome { Outcome, Status }
 import ./target { Target }
 
 pub data Job { program: Text, arguments: List<Text> }
 
 // What's known so far about one target's command.
-data Run { status: Status? = none, stdout: List<u8> = [], stderr: List<u8> = [] }
+data Run { status: Status? = none, stdout: Capture, stderr: Capture }
 
 // Returns each target's outcome, once all of the commands have ended.
 pub fn run_wave(job: Job, targets: [Target]) -> List<Outcome> {
@@ -17,26 +19,34 @@ pub fn run_wave(job: Job, targets: [Target]) -> List<Outcome> {
   var running = Children<Int>.new(0), runs = List<Run>()
   for index, target in targets {
     if not running.add(index, launch(job, target)) { panic("each index is added once") }
-    runs.push(Run {})
+    capture = Capture.new(Masker.new(target))
+    runs.push(Run { stdout: capture, stderr: capture })
   }
 
   while not running.is_empty() {
     running.wait()
     while running.next() is some(event) {
       match event {
-        :output(index, bytes) => runs[index].stdout.extend(bytes)
-        :error(index, bytes) => runs[index].stderr.extend(bytes)
+        :output(index, bytes) => runs[index].stdout.add(bytes)
+        :error(index, bytes) => runs[index].stderr.add(bytes)
         :exited(index, ending) => runs[index].status = status_of(ending)
         :writable(_) => {}
       }
     }
   }
 
-  runs.map(run => Outcome {
-    status: run.status else panic("every child has exited"),
-    stdout: run.stdout,
-    stderr: run.stderr,
-  })
+  var outcomes = List<Outcome>()
+  for run in take runs { outcomes.push(run.finish()) }
+  outcomes
+}
+
+fn Run.finish(take self) -> Outcome {
+  Run { status, stdout, stderr } = take self
+  Outcome {
+    status: status else panic("every child has exited"),
+    stdout: stdout.finish(),
+    stderr: stderr.finish(),
+  }
 }
 
 fn launch(job: Job, target: Target) -> exec.StartResult {

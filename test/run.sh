@@ -35,3 +35,9 @@ expect_exit 2 svc-001 alias -- true
 
 expect_exit 1 svc-001 -- sh -c 'kill -9 $$'
 expect_line '== 1 target: killed by SIGKILL'
+
+# Each target's name and path are masked, on both streams.
+expect_exit 0 svc-* -- sh -c 'echo "$FANFOLD_NAME is up"; echo "no cache in $(pwd -P)" >&2'
+expect_line '== 200 targets: exit 0'
+expect_line '   | {name} is up'
+expect_line '   | no cache in {path}'

@@ -1,0 +1,50 @@
+fn masker_for(name: Str, real_path: Str) -> Masker {
+  Masker.new(Target { label: name, folder: "unused", name, real_path })
+}
+
+fn masked(line: Str, name: Str = "svc-1") -> Text {
+  without_markers(masker_for(name, "/srv/{name}").mask(line)).utf8_lossy()
+}
+
+test "the name and the path are masked wherever they appear" {
+  expect masked("svc-1: wrote /srv/svc-1/svc-1.log") == `{name}: wrote {path}/{name}.log`
+  expect masked("‘svc-1’ svc-1_old") == `‘{name}’ {name}_old`
+}
+
+test "a name isn't masked inside a longer word" {
+  expect masked("svc-10 in /srv/svc-12") == "svc-10 in /srv/svc-12"
+  expect masked("a rapid api", name: "api") == `a rapid {name}`
+}
+
+test "a name in color is masked" {
+  expect masked("\u{1b}[1;32msvc-1\u{1b}[m") == "\u{1b}[1;32m\{name}\u{1b}[m"
+  expect masked("[32msvc-1") == "[32msvc-1"
+}
+
+test "a link's name and its folder's name are both masked" {
+  expect without_markers(masker_for("api", "/srv/api-v2").mask("api api-v2")) == `{name} {name}`
+}
+
+test "a placeholder that's printed isn't taken for the name" {
+  masker = masker_for("api", "/srv/api")
+  expect masker.mask(`{name}`) != masker.mask("api")
+  expect masker.mask(concat([[0xff], `{name}`])) != masker.mask("api")
+}
+
+type Piece = name | path | space | marker | byte(u8)
+
+test "putting the name and the path back gives the original" (pieces: List<Piece>) {
+  var line = List<u8>()
+  for piece in pieces {
+    match piece {
+      :name => line.extend("api")
+      :path => line.extend("/srv/api")
+      :space => line.push(' ')
+      :marker => line.push(0xff)
+      :byte(byte) => line.push(byte)
+    }
+  }
+
+  shown = without_markers(masker_for("api", "/srv/api").mask(line))
+  expect shown.replace(`{path}`, "/srv/api").replace(`{name}`, "api") == line
+}
