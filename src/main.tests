@@ -78,6 +78,16 @@ test "an unfamiliar result in the last wave is exit 1, unless it's tolerated" {
   })
 }
 
+test "outputs that differ only in a declared part are folded" {
+  with_fleet(
+    ["a took 9ms\n", "b took 12.5ms\n"].map(line => Script { steps: [:stdout(line)] }),
+    () => {
+      result = run_command(`--mask 'took {number}ms' srv/a srv/b -- maintain`)
+      expect result.exit_code == 0 and result.stdout.contains(`| {name} took {number}ms`)
+    },
+  )
+}
+
 test "a command that can't be launched is a failure of its targets" {
   with_fleet([], () => {
     Exec.only_scripts = true
@@ -98,7 +108,13 @@ test "a mistake on the command line starts nothing" {
         == refusal("expected FOLDER... -- COMMAND [ARGUMENT...] (see --help)")
     }
 
-    for option in ["--first 0", "--growth 1", "--max-wave 0", "--max-failures 101%"] {
+    for option in [
+      "--first 0",
+      "--growth 1",
+      "--max-wave 0",
+      "--max-failures 101%",
+      `--mask {pid}`,
+    ] {
       expect run_command("{option} {six} -- maintain").exit_code == 2
     }
 

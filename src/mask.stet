@@ -1,24 +1,27 @@
 // Replaces the parts of a target's output that are expected to vary, so that outputs can be
 // compared.
 import system
+import ./pattern { Pattern, Search }
 import ./target { Target, last_part }
+import ./words
 
 // In masked output, this byte comes before each placeholder, and is doubled where the command
 // printed it. So a command that prints "{name}" isn't taken for one that printed its name.
 const marker: u8 = 0xff
 
 // Something that stands for the target, and the placeholder that replaces it.
-data Spelling { bytes: List<u8>, placeholder: Text }
+data Spelling { bytes: List<u8>, placeholder: List<u8> }
 
 // Masks the output of one target.
-pub type Masker { spellings: List<Spelling> }
+pub type Masker { patterns: List<Pattern>, spellings: List<Spelling> }
 
 // A part of a line that runs up to `end`, and what replaces it.
 data Found { end: Size, replacement: List<u8> }
 
-pub fn Masker.new(target: Target) -> Masker {
+pub fn Masker.new(target: Target, patterns: [Pattern] = []) -> Masker {
   // If the target is a link, its command may also print the name of the folder that it leads to.
   Masker {
+    patterns,
     spellings: [
       spelling(target.real_path, "path"),
       spelling(target.name, "name"),
@@ -27,15 +30,18 @@ pub fn Masker.new(target: Target) -> Masker {
   }
 }
 
-fn spelling(text: Str, placeholder: Str) -> Spelling {
-  Spelling { bytes: system.raw_name_bytes(text), placeholder }
+fn spelling(text: Str, name: Str) -> Spelling {
+  Spelling { bytes: system.raw_name_bytes(text), placeholder: placeholder(name) }
 }
 
 // Returns the masked form of a line, which doesn't include its newline.
 pub fn Masker.mask(self, line: [u8]) -> List<u8> {
+  var searches = List<Search>()
+  for pattern in @patterns { searches.push(pattern.search(line)) }
+
   var masked = List<u8>(), at = 0
   while at < line.size {
-    if @longest_match(line, at) is some(found) {
+    if @longest_match(edit searches, line, at) is some(found) {
       masked.extend(found.replacement)
       at = found.end
     } else {
@@ -47,39 +53,39 @@ pub fn Masker.mask(self, line: [u8]) -> List<u8> {
   masked
 }
 
-fn Masker.longest_match(self, line: [u8], at: Size) -> Found? {
+// Patterns come first in a tie, so that the user can keep a word from being taken for a name.
+fn Masker.longest_match(self, edit searches: List<Search>, line: [u8], at: Size) -> Found? {
   var best: Found? = none
+  for index, pattern in @patterns {
+    if searches[index].match_at(at) is some(end) and end > (best?.end else at) {
+      best = Found { end, replacement: replacement_for(pattern) }
+    }
+  }
+
   for each in @spellings {
     end = at + each.bytes.size
     if end > (best?.end else at)
         and line[at..].starts_with(each.bytes)
-        and is_word_edge(line, at)
-        and is_word_edge(line, end) {
-      var replacement = List<u8>()
-      add_placeholder(edit replacement, each.placeholder)
-      best = Found { end, replacement }
+        and words.is_edge(line, at)
+        and words.is_edge(line, end) {
+      best = Found { end, replacement: each.placeholder }
     }
   }
 
   best
 }
 
-// Whether `at` isn't in the middle of a run of ASCII letters and digits.
-fn is_word_edge(line: [u8], at: Size) -> Bool {
-  at == 0
-    or at == line.size
-    or not is_alphanumeric(line[at - 1])
-    or not is_alphanumeric(line[at])
-    or ends_with_color_code(line[..at])
-}
+// A match keeps its ordinary text, and loses only what was in its holes.
+fn replacement_for(pattern: Pattern) -> List<u8> {
+  var masked = List<u8>()
+  for piece in pattern.pieces {
+    match piece {
+      :literal(bytes) => for byte in bytes { add_literal(edit masked, byte) }
+      :hole(hole) => masked.extend(placeholder(hole.name))
+    }
+  }
 
-fn is_alphanumeric(byte: u8) -> Bool { byte.is_letter() or byte.is_digit() }
-
-// A color code, such as ESC [ 1 ; 3 2 m, ends with a letter that isn't part of the next word.
-fn ends_with_color_code(text: [u8]) -> Bool {
-  code = text.strip_suffix("m") else return false
-  bracket = code.find_last_where(byte => not byte.is_digit() and byte != ';') else return false
-  code[..bracket + 1].ends_with([0x1b, '['])
+  masked
 }
 
 fn add_literal(edit masked: List<u8>, byte: u8) {
@@ -87,10 +93,7 @@ fn add_literal(edit masked: List<u8>, byte: u8) {
   masked.push(byte)
 }
 
-fn add_placeholder(edit masked: List<u8>, name: Str) {
-  masked.push(marker)
-  masked.extend("\{{name}}")
-}
+fn placeholder(name: Str) -> List<u8> { concat([[marker], "\{{name}}"]) }
 
 // Returns masked output as it's shown to the user.
 pub fn without_markers(masked: [u8]) -> List<u8> {

@@ -1,9 +1,12 @@
-fn masker_for(name: Str, real_path: Str) -> Masker {
-  Masker.new(Target { label: name, folder: "unused", name, real_path })
+fn masker_for(name: Str, real_path: Str, patterns: [Str] = []) -> Masker {
+  Masker.new(
+    Target { label: name, folder: "unused", name, real_path },
+    patterns.map(text => Pattern.parse(text)),
+  )
 }
 
-fn masked(line: Str, name: Str = "svc-1") -> Text {
-  without_markers(masker_for(name, "/srv/{name}").mask(line)).utf8_lossy()
+fn masked(line: Str, name: Str = "svc-1", patterns: [Str] = []) -> Text {
+  without_markers(masker_for(name, "/srv/{name}", patterns).mask(line)).utf8_lossy()
 }
 
 test "the name and the path are masked wherever they appear" {
@@ -29,6 +32,22 @@ test "a placeholder that's printed isn't taken for the name" {
   masker = masker_for("api", "/srv/api")
   expect masker.mask(`{name}`) != masker.mask("api")
   expect masker.mask(concat([[0xff], `{name}`])) != masker.mask("api")
+}
+
+test "a pattern masks its holes, and only where its text matches" {
+  expect masked("svc-1 took 12ms for 3 rapid 7 pid 7", patterns: [
+    `took {number}ms`,
+    `pid {number}`,
+  ]) == `{name} took {number}ms for 3 rapid 7 pid {number}`
+}
+
+test "the longest match wins" {
+  expect masked("12-api has 12", name: "12-api", patterns: [`{number}`]) == `{name} has {number}`
+  expect masked("1:2", patterns: [`{number}`, `{number}:{hex}`]) == `{number}:{hex}`
+}
+
+test "a pattern with no holes keeps a word from being taken for the name" {
+  expect masked("db: connected to db", name: "db", patterns: ["to db"]) == `{name}: connected to db`
 }
 
 type Piece = name | path | space | marker | byte(u8)

@@ -1,5 +1,6 @@
 // The command line.
 import cli
+import ./pattern { Pattern }
 import ./policy { Growth, Limit, Policy, WaveSize }
 import ./runner { Job }
 
@@ -10,6 +11,7 @@ data Options {
   max_wave: WaveSize?,                // the most targets in one wave
   max_failures: Limit = :count(0),    // halt above this many failures, as 3 or 10%
   max_unfamiliar: Limit = :count(0),  // halt above this many unfamiliar results, as 3 or 10%
+  masks: List<Text>,                  // a variable part of the output, as 'took {number}ms'
   operands: List<Operand>,
 }
 
@@ -18,6 +20,7 @@ type Operand =
   | separator
 
 Options is cli.Cli {
+  masks as "--mask PATTERN"
   max_failures as "--max-failures LIMIT", max_unfamiliar as "--max-unfamiliar LIMIT"
 }
 
@@ -41,9 +44,13 @@ pub fn read() -> Request {
     fail cli.invalid("fanfold", "expected FOLDER... -- COMMAND [ARGUMENT...]")
   }
 
+  masks = options.masks.map(text => Pattern.parse(text)) catch mistake {
+    fail cli.invalid("fanfold", mistake.message)
+  }
+
   Request {
     folders,
-    job: Job { program: command[0], arguments: command[1..] },
+    job: Job { program: command[0], arguments: command[1..], masks },
     policy: Policy {
       first_wave: options.first,
       growth: options.growth,

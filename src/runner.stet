@@ -4,9 +4,10 @@ import exec
 import ./capture { Capture }
 import ./mask { Masker }
 import ./outcome { Outcome, Status }
+import ./pattern { Pattern }
 import ./target { Target }
 
-pub data Job { program: Text, arguments: List<Text> }
+pub data Job { program: Text, arguments: List<Text>, masks: List<Pattern> }
 
 // What's known so far about one target's command.
 data Run { status: Status? = none, stdout: Capture, stderr: Capture }
@@ -19,7 +20,7 @@ pub fn run_wave(job: Job, targets: [Target]) -> List<Outcome> {
   var running = Children<Int>.new(0), runs = List<Run>()
   for index, target in targets {
     if not running.add(index, launch(job, target)) { panic("each index is added once") }
-    capture = Capture.new(Masker.new(target))
+    capture = Capture.new(Masker.new(target, job.masks))
     runs.push(Run { stdout: capture, stderr: capture })
   }
 
