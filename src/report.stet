@@ -1,4 +1,5 @@
 // The report that's printed at the end of a run.
+import diff
 import unix
 import ./mask
 import ./outcome { Outcome, Status }
@@ -6,6 +7,7 @@ import ./printable
 import ./rollout { Rollout }
 
 const line_width = 100
+const context_lines = 2
 
 // A result group or, if it has no outcome, the list of targets that never started.
 data Section { outcome: Outcome?, targets: List<Int> }
@@ -53,8 +55,9 @@ fn sections(rollout: Rollout) -> List<Section> {
 pub fn render(rollout: Rollout, labels: [Text]) -> Text {
   require labels.size == rollout.target_count
 
+  all = sections(rollout)
   var text = ""
-  for section in sections(rollout) {
+  for index, section in all {
     title = if section.outcome is some(outcome) {
       describe(outcome.status)
     } else {
@@ -63,7 +66,16 @@ pub fn render(rollout: Rollout, labels: [Text]) -> Text {
 
     text.add("== {section.targets.size.with_noun("target")}: {title}\n")
     add_wrapped(edit text, section.targets.map(target => printable.word(labels[target])))
-    if section.outcome is some(outcome) { add_outputs(edit text, outcome) }
+    if section.outcome is some(outcome) {
+      if index > 0 and all[0].outcome is some(most_common) {
+        add_differences(edit text, "stdout", most_common.stdout, outcome.stdout)
+        add_differences(edit text, "stderr", most_common.stderr, outcome.stderr)
+      } else {
+        add_in_full(edit text, "stdout", outcome.stdout)
+        add_in_full(edit text, "stderr", outcome.stderr)
+      }
+    }
+
     text.add("\n")
   }
 
@@ -98,20 +110,36 @@ fn add_wrapped(edit text: Text, words: [Text]) {
   text.add("{line}\n")
 }
 
-fn add_outputs(edit text: Text, outcome: Outcome) {
-  add_stream(edit text, "stdout", outcome.stdout)
-  add_stream(edit text, "stderr", outcome.stderr)
+fn add_in_full(edit text: Text, stream: Str, output: [u8]) {
+  if output.is_empty() { return }
+  text.add("   {stream}:\n")
+  add_lines(edit text, "|", output)
 }
 
-fn add_stream(edit text: Text, name: Str, output: [u8]) {
-  if output.is_empty() { return }
-  text.add("   {name}:\n")
-  add_lines(edit text, "|", output)
+fn add_differences(edit text: Text, stream: Str, most_common: [u8], output: [u8]) {
+  if output == most_common {
+    if not output.is_empty() { text.add("   {stream}: same as the most common\n") }
+    return
+  }
+
+  text.add("   {stream}, compared with the most common:\n")
+  for row in diff.lines(most_common, output, context_lines) {
+    match row.kind {
+      :same => add_lines(edit text, "|", row.text)
+      :removed => add_lines(edit text, "-", row.text)
+      :added => add_lines(edit text, "+", row.text)
+      :collapsed => text.add("   ... {lines_of(row.text).size.with_noun("matching line")}\n")
+    }
+  }
+}
+
+fn lines_of(output: [u8]) -> List<[u8]> {
+  (output.strip_suffix("\n") else output).split('\n').list()
 }
 
 // Every line gets a prefix, so that no command's output can pass for a part of the report.
 fn add_lines(edit text: Text, prefix: Str, output: [u8]) {
-  for line in (output.strip_suffix("\n") else output).split('\n') {
+  for line in lines_of(output) {
     text.add("   {prefix} {printable.line(mask.without_markers(line))}\n")
   }
 

@@ -41,6 +41,47 @@ test "the largest group comes first, and the targets that never started come las
     """
 }
 
+test "rare results are shown as differences from the most common" {
+  usual = printed("1\n2\n3\n4\n5\n6\n")
+  odd = printed("1\n2\n3\n4\nfive\n6\n")
+  failed = printed("1\n2\n3\n4\n5\n6\n", "disk full\n", :exited(1))
+  expect report_on([odd, usual, failed, usual]) == """
+    == 2 targets: exit 0
+       t1 t3
+       stdout:
+       | 1
+       | 2
+       | 3
+       | 4
+       | 5
+       | 6
+
+    == 1 target: exit 0
+       t0
+       stdout, compared with the most common:
+       ... 2 matching lines
+       | 3
+       | 4
+       - 5
+       + five
+       | 6
+
+    == 1 target: exit 1
+       t2
+       stdout: same as the most common
+       stderr, compared with the most common:
+       + disk full
+
+    Finished over a limit after 1 wave: 4 of 4 run, 1 failed (limit 0), 1 unfamiliar (limit 0).
+
+    """
+}
+
+test "in a tie the earliest result is the most common, and a missing newline shows" {
+  expect report_on([printed("ok\n"), printed("ok")])
+    .contains("   - ok\n   + ok\n   \\ no newline at the end\n")
+}
+
 test "a limit that's passed in the last wave is reported, though it halts nothing" {
   expect report_on([printed("", status: :exited(1))]).contains("Finished over a limit after 1 wave")
 }
