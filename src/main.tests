@@ -88,6 +88,16 @@ test "outputs that differ only in a declared part are folded" {
   )
 }
 
+test "a command that hangs is stopped, and keeps what it printed" {
+  hangs = Script { steps: [:stdout("ok\n"), :sleep(1h)] }
+  with_fleet([ok(), hangs, Script { ..hangs, ignores_signals: true }], () => {
+    result = run_command("--timeout 1m {six} -- maintain")
+    expect result.exit_code == 3
+    expect result.stdout.contains("timed out, then killed by SIGTERM\n   srv/b\n   stdout: same")
+    expect result.stdout.contains("timed out, then killed by SIGKILL\n   srv/c\n   stdout: same")
+  })
+}
+
 test "a command that can't be launched is a failure of its targets" {
   with_fleet([], () => {
     Exec.only_scripts = true
@@ -113,6 +123,7 @@ test "a mistake on the command line starts nothing" {
       "--growth 1",
       "--max-wave 0",
       "--max-failures 101%",
+      "--timeout 0s",
       `--mask {pid}`,
     ] {
       expect run_command("{option} {six} -- maintain").exit_code == 2

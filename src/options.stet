@@ -12,8 +12,13 @@ data Options {
   max_failures: Limit = :count(0),    // halt above this many failures, as 3 or 10%
   max_unfamiliar: Limit = :count(0),  // halt above this many unfamiliar results, as 3 or 10%
   masks: List<Text>,                  // a variable part of the output, as 'took {number}ms'
+  timeout: Timeout?,                  // stop a command that runs for longer, as 90s
+  linger: Linger = 2s,                // how long to read from what a command leaves running
   operands: List<Operand>,
 }
+
+type Timeout = Duration where it > 0s
+type Linger = Duration where it >= 0s
 
 type Operand =
   | word(cli.Setting)  // a folder or, after --, a word of the command
@@ -50,7 +55,13 @@ pub fn read() -> Request {
 
   Request {
     folders,
-    job: Job { program: command[0], arguments: command[1..], masks },
+    job: Job {
+      program: command[0],
+      arguments: command[1..],
+      masks,
+      timeout: options.timeout else forever,
+      linger: options.linger,
+    },
     policy: Policy {
       first_wave: options.first,
       growth: options.growth,

@@ -1,12 +1,24 @@
 // What came of running the command for one target.
 
-// How a command ended.
+// How a command ended. A signal is given by its number.
 pub type Status =
   | exited(Int)
-  | killed(Int)          // with the signal's number
-  | launch_failed(Text)  // with the reason
+  | killed(Int)
+  | timed_out(Stopped)
+  | needed_terminal(Stopped)
+  | launch_failed(reason: Text)
+
+// How a command ended once it was told to stop. It's `unseen` if even SIGKILL didn't end it in
+// time.
+pub type Stopped = exited(Int) | killed(Int) | unseen
 
 // Two targets are folded together if their outcomes are equal. Both streams have been masked.
-pub data Outcome { status: Status, stdout: List<u8> = [], stderr: List<u8> = [] }
+pub data Outcome {
+  status: Status,
+  stdout: List<u8> = [],
+  stderr: List<u8> = [],
+  // Something that the command left running still had its pipes when the reading ended.
+  is_left_open: Bool = false,
+}
 
 pub fn Outcome.is_success(self) -> Bool { @status is :exited(0) }

@@ -2,7 +2,7 @@
 import diff
 import unix
 import ./mask
-import ./outcome { Outcome, Status }
+import ./outcome { Outcome, Stopped }
 import ./printable
 import ./rollout { Rollout }
 
@@ -58,11 +58,7 @@ pub fn render(rollout: Rollout, labels: [Text]) -> Text {
   all = sections(rollout)
   var text = ""
   for index, section in all {
-    title = if section.outcome is some(outcome) {
-      describe(outcome.status)
-    } else {
-      "never started"
-    }
+    title = if section.outcome is some(outcome) { describe(outcome) } else { "never started" }
 
     text.add("== {section.targets.size.with_noun("target")}: {title}\n")
     add_wrapped(edit text, section.targets.map(target => printable.word(labels[target])))
@@ -82,11 +78,23 @@ pub fn render(rollout: Rollout, labels: [Text]) -> Text {
   text + conclusion(rollout) + "\n"
 }
 
-fn describe(status: Status) -> Text {
-  match status {
+fn describe(outcome: Outcome) -> Text {
+  status = match outcome.status {
     :exited(code) => "exit {code}"
     :killed(number) => "killed by {signal_name(number)}"
+    :timed_out(stopped) => "timed out, {describe_stop(stopped)}"
+    :needed_terminal(stopped) => "needed a terminal, {describe_stop(stopped)}"
     :launch_failed(reason) => "couldn't launch: {reason}"
+  }
+
+  if outcome.is_left_open { "{status}, with its output left open" } else { status }
+}
+
+fn describe_stop(stopped: Stopped) -> Text {
+  match stopped {
+    :exited(code) => "then exit {code}"
+    :killed(number) => "then killed by {signal_name(number)}"
+    :unseen => "and may still be running"
   }
 }
 

@@ -1,6 +1,6 @@
 import ./policy { Policy }
 
-fn printed(stdout: Str, stderr: Str = "", status: Status = :exited(0)) -> Outcome {
+fn printed(stdout: Str, stderr: Str = "", status: outcome.Status = :exited(0)) -> Outcome {
   Outcome { status, stdout: copy stdout.bytes, stderr: copy stderr.bytes }
 }
 

@@ -3,14 +3,24 @@ import children { Children }
 import exec
 import ./capture { Capture }
 import ./mask { Masker }
-import ./outcome { Outcome, Status }
+import ./outcome { Outcome, Status, Stopped }
 import ./pattern { Pattern }
 import ./target { Target }
 
-pub data Job { program: Text, arguments: List<Text>, masks: List<Pattern> }
+pub data Job {
+  program: Text,
+  arguments: List<Text>,
+  masks: List<Pattern>,
+  timeout: Duration,
+  // How long to keep reading after a command exits, if something that it started has its pipes.
+  linger: Duration,
+}
+
+// How long a command has to clean up, between SIGTERM and SIGKILL.
+const grace = 5s
 
 // What's known so far about one target's command.
-data Run { status: Status? = none, stdout: Capture, stderr: Capture }
+data Run { ending: exec.RunResult? = none, stdout: Capture, stderr: Capture }
 
 // Returns each target's outcome, once all of the commands have ended.
 pub fn run_wave(job: Job, targets: [Target]) -> List<Outcome> {
@@ -18,8 +28,12 @@ pub fn run_wave(job: Job, targets: [Target]) -> List<Outcome> {
 
   // The commands aren't sent any input, so they need no room to queue it.
   var running = Children<Int>.new(0), runs = List<Run>()
+  stop = exec.StopOptions { grace, read_after: job.linger }
   for index, target in targets {
-    if not running.add(index, launch(job, target)) { panic("each index is added once") }
+    if not running.add(index, launch(job, target), job.timeout, stop) {
+      panic("each index is added once")
+    }
+
     capture = Capture.new(Masker.new(target, job.masks))
     runs.push(Run { stdout: capture, stderr: capture })
   }
@@ -30,7 +44,7 @@ pub fn run_wave(job: Job, targets: [Target]) -> List<Outcome> {
       match event {
         :output(index, bytes) => runs[index].stdout.add(bytes)
         :error(index, bytes) => runs[index].stderr.add(bytes)
-        :exited(index, ending) => runs[index].status = status_of(ending)
+        :exited(index, ending) => runs[index].ending = ending
         :writable(_) => {}
       }
     }
@@ -42,11 +56,13 @@ pub fn run_wave(job: Job, targets: [Target]) -> List<Outcome> {
 }
 
 fn Run.finish(take self) -> Outcome {
-  Run { status, stdout, stderr } = take self
+  Run { ending, stdout, stderr } = take self
+  ended = ending else panic("every child has exited")
   Outcome {
-    status: status else panic("every child has exited"),
+    status: status_of(ended),
     stdout: stdout.finish(),
     stderr: stderr.finish(),
+    is_left_open: ended.status is :exited(_) | :killed(_) and not ended.complete,
   }
 }
 
@@ -74,7 +90,16 @@ fn status_of(ending: exec.RunResult) -> Status {
     :not_runnable => :launch_failed("it isn't a program, and has no #! line")
     :failed(:missing) => :launch_failed("no such program")
     :failed(reason) => :launch_failed("{reason}")
-    :timed_out | :canceled | :too_large | :needs_terminal =>
-      panic("a command has no limits and no terminal")
+    :timed_out => :timed_out(how_it_stopped(ending))
+    :needs_terminal => :needed_terminal(how_it_stopped(ending))
+    :canceled | :too_large => panic("nothing cancels a command, or limits its output")
+  }
+}
+
+fn how_it_stopped(ending: exec.RunResult) -> Stopped {
+  match ending.stop_result {
+    some(:exited(code)) => :exited(code)
+    some(:killed(signal)) => :killed(signal)
+    some(:gone | :timed_out) | none => :unseen
   }
 }

@@ -22,3 +22,8 @@ expect_line() {
 make_fleet() {
   mkdir $(seq -w 1 "$1" | sed 's/^/svc-/')
 }
+
+# Whether the process whose ID is in this file is running. A zombie doesn't count.
+is_running() {
+  grep -qs '^State:[[:space:]]*[^Z[:space:]]' "/proc/$(cat "$1")/status"
+}

@@ -1,0 +1,24 @@
+#!/bin/sh
+# Tests how commands, and the processes that they start, come to an end.
+set -eu
+. "$(dirname "$0")/helpers.sh"
+make_fleet 6
+
+# A timeout reaches even a process that left the session, and a clean exit afterward isn't a success.
+expect_exit 1 --timeout 2s svc-1 -- sh -c 'trap "exit 0" TERM; setsid sleep 60 & echo $! > pid; wait'
+expect_line '== 1 target: timed out, then exit 0'
+! is_running svc-1/pid || fail 'a timeout left a process running'
+
+# What a background process prints soon after the command's exit is part of its result.
+expect_exit 0 --linger 30s svc-1 -- sh -c '(sleep 0.2; echo late) &'
+expect_line '   | late'
+
+# A service that a command starts is left running, and doesn't hold up the wave even with its pipes.
+expect_exit 0 --linger 100ms svc-1 -- sh -c 'sleep 60 & echo $! > pid'
+expect_line '== 1 target: exit 0, with its output left open'
+is_running svc-1/pid || fail 'a service was killed'
+kill "$(cat svc-1/pid)"
+
+# Closing its pipes doesn't end a command.
+expect_exit 1 svc-1 -- sh -c 'exec >&- 2>&-; sleep 0.2; exit 7'
+expect_line '== 1 target: exit 7'
