@@ -3,9 +3,10 @@
 // Runs the command in each folder, in widening waves, and folds matching results together.
 import cli
 import io
+import sockets { SignalQueue }
 import system
+import unix { SignalKind }
 import ./options
-import ./policy { Policy }
 import ./report
 import ./rollout { Rollout }
 import ./runner { Job }
@@ -23,27 +24,47 @@ table ExitCode  | code: u8 {
   report_lost   | 4
 }
 
-fn roll_out(job: Job, targets: [Target], policy: Policy) -> Rollout {
-  // Every earlier wave has been judged, with an outcome for each of its targets.
-  claim before runner.run_wave(_, _) { Rollout.judge.calls.size == runner.run_wave.calls.size }
+// Runs waves until the rollout offers no more, or until a signal arrives, which it then returns.
+fn roll_out(
+  edit rollout: Rollout,
+  job: Job,
+  targets: [Target],
+  signals: SignalQueue,
+) -> SignalKind? {
+  require rollout.target_count == targets.size
+
+  // Before a wave starts, every earlier one has been judged, with an outcome for each target.
+  claim before runner.run_wave(_, _, _) {
+    Rollout.judge.calls.size == runner.run_wave.calls.size
+      and every runner.run_wave(_, earlier, _) returned ended {
+        ended.outcomes.size == earlier.size
+      }
+  }
+
   claim before Rollout.judge(_, outcomes) {
-    last runner.run_wave(_, wave) returned ended and ended == outcomes and ended.size == wave.size
+    last runner.run_wave(_, _, _) returned ended and ended.outcomes == outcomes
   }
 
   // The targets that start are the ones that the rollout has just offered.
-  claim before runner.run_wave(_, starting) {
+  claim before runner.run_wave(_, starting, _) {
     last Rollout.next_wave(_) returned some(wave)
       and identical(starting, targets[wave.start..wave.end])
   }
 
-  var rollout = Rollout.new(policy, targets.size)
+  // No wave starts after a signal.
+  claim before runner.run_wave(_, _, _) {
+    every runner.run_wave(_, _, _) returned ended { ended.interruption is none }
+  }
+
   while rollout.next_wave() is some(wave) {
     io.print_error("wave {wave.number}: starting {wave.size().with_noun("target")}")
-    rollout.judge(runner.run_wave(job, targets[wave.start..wave.end]))
+    ended = runner.run_wave(job, targets[wave.start..wave.end], signals)
+    rollout.judge(ended.outcomes)
+    if ended.interruption is not none { return ended.interruption }
     io.print_error("wave {wave.number}: {report.totals(rollout)}")
   }
 
-  rollout
+  none
 }
 
 fn exit_code_for(rollout: Rollout) -> ExitCode {
@@ -70,10 +91,18 @@ fn main() -> u8 {
     }
   }
 
-  rollout = roll_out(request.job, targets, request.policy)
-  io.write_stdout(report.render(rollout, targets.map(each => copy each.label))) catch e {
+  var rollout = Rollout.new(request.policy, targets.size)
+  interruption = sockets.receive_signals(
+    [:int, :term, :hup],
+    signals => roll_out(edit rollout, request.job, targets, signals),
+  )
+
+  labels = targets.map(each => copy each.label)
+  io.write_stdout(report.render(rollout, labels, interruption)) catch e {
     return complain(:report_lost, "the report was lost: {e}")
   }
 
+  // A shell expects a program to end by the signal that stopped it.
+  if interruption is some(signal) { Signals.exit_with_signal(signal) }
   exit_code_for(rollout).code
 }

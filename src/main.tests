@@ -1,5 +1,6 @@
 // These tests run the real main on a simulated machine. The scripts in test/ use real processes.
 import exec { Script }
+import tasks
 import server/scenarios { CommandResult, run_command, start_command }
 
 with scenarios
@@ -95,6 +96,19 @@ test "a command that hangs is stopped, and keeps what it printed" {
     expect result.exit_code == 3
     expect result.stdout.contains("timed out, then killed by SIGTERM\n   srv/b\n   stdout: same")
     expect result.stdout.contains("timed out, then killed by SIGKILL\n   srv/c\n   stdout: same")
+  })
+}
+
+test "a signal stops the running commands, and every target is still reported" {
+  signal: SignalKind = each(:int, :term, :hup)
+  with_fleet([ok(), Script { steps: [:sleep(1h)] }], () => {
+    process = start_command("--max-failures 100% {six} -- maintain")
+    _ = tasks.sleep(1m)
+    process.signal(signal)
+    expect process.wait_for_exit(1m) == 128 + signal.number
+    expect process.stdout().contains("== 2 targets: exit 0\n   srv/a srv/c\n")
+    expect process.stdout().contains("interrupted, then killed by SIGTERM\n   srv/b\n")
+    expect process.stdout().contains("never started\n   srv/d srv/e srv/f\n\nInterrupted by SIG")
   })
 }
 

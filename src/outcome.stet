@@ -5,6 +5,7 @@ pub type Status =
   | exited(Int)
   | killed(Int)
   | timed_out(Stopped)
+  | interrupted(Stopped)
   | needed_terminal(Stopped)
   | launch_failed(reason: Text)
 

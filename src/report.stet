@@ -52,7 +52,7 @@ fn sections(rollout: Rollout) -> List<Section> {
 }
 
 // `labels` has each target as the user wrote it.
-pub fn render(rollout: Rollout, labels: [Text]) -> Text {
+pub fn render(rollout: Rollout, labels: [Text], interruption: unix.SignalKind? = none) -> Text {
   require labels.size == rollout.target_count
 
   all = sections(rollout)
@@ -75,7 +75,7 @@ pub fn render(rollout: Rollout, labels: [Text]) -> Text {
     text.add("\n")
   }
 
-  text + conclusion(rollout) + "\n"
+  text + conclusion(rollout, interruption) + "\n"
 }
 
 fn describe(outcome: Outcome) -> Text {
@@ -83,6 +83,7 @@ fn describe(outcome: Outcome) -> Text {
     :exited(code) => "exit {code}"
     :killed(number) => "killed by {signal_name(number)}"
     :timed_out(stopped) => "timed out, {describe_stop(stopped)}"
+    :interrupted(stopped) => "interrupted, {describe_stop(stopped)}"
     :needed_terminal(stopped) => "needed a terminal, {describe_stop(stopped)}"
     :launch_failed(reason) => "couldn't launch: {reason}"
   }
@@ -161,8 +162,10 @@ pub fn totals(rollout: Rollout) -> Text {
     + "{rollout.unfamiliar} unfamiliar (limit {rollout.policy.max_unfamiliar})"
 }
 
-fn conclusion(rollout: Rollout) -> Text {
-  ending = if not rollout.is_over_limit() {
+fn conclusion(rollout: Rollout, interruption: unix.SignalKind?) -> Text {
+  ending: Text = if interruption is some(signal) {
+    "Interrupted by {signal_name(signal.number)}"
+  } else if not rollout.is_over_limit() {
     "Finished"
   } else if rollout.judged() < rollout.target_count {
     "Halted"

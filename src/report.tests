@@ -1,6 +1,7 @@
+import ./outcome { Status }
 import ./policy { Policy }
 
-fn printed(stdout: Str, stderr: Str = "", status: outcome.Status = :exited(0)) -> Outcome {
+fn printed(stdout: Str, stderr: Str = "", status: Status = :exited(0)) -> Outcome {
   Outcome { status, stdout: copy stdout.bytes, stderr: copy stderr.bytes }
 }
 

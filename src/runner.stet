@@ -1,6 +1,9 @@
 // Runs one wave: a child process for each target, all at once.
 import children { Children }
 import exec
+import sockets { SignalQueue }
+import tasks
+import unix { SignalKind }
 import ./capture { Capture }
 import ./mask { Masker }
 import ./outcome { Outcome, Status, Stopped }
@@ -22,37 +25,60 @@ const grace = 5s
 // What's known so far about one target's command.
 data Run { ending: exec.RunResult? = none, stdout: Capture, stderr: Capture }
 
-// Returns each target's outcome, once all of the commands have ended.
-pub fn run_wave(job: Job, targets: [Target]) -> List<Outcome> {
-  claim result.size == targets.size
+// If a signal cut the wave short, `outcomes` covers only the targets that had been launched.
+pub data WaveResult { outcomes: List<Outcome>, interruption: SignalKind? }
+
+// `running` and `runs` are both indexed by a target's place in the wave.
+type Runner { running: Children<Int>, runs: List<Run> = [], interruption: SignalKind? = none }
+
+// Launches the targets in order, and returns once all of their commands have ended.
+pub fn run_wave(job: Job, targets: [Target], signals: SignalQueue) -> WaveResult {
+  claim result.outcomes.size <= targets.size
+  claim if result.interruption is none { result.outcomes.size == targets.size }
 
   // The commands aren't sent any input, so they need no room to queue it.
-  var running = Children<Int>.new(0), runs = List<Run>()
-  stop = exec.StopOptions { grace, read_after: job.linger }
-  for index, target in targets {
-    if not running.add(index, launch(job, target), job.timeout, stop) {
-      panic("each index is added once")
-    }
-
-    capture = Capture.new(Masker.new(target, job.masks))
-    runs.push(Run { stdout: capture, stderr: capture })
+  var runner = Runner { running: Children<Int>.new(0) }
+  for target in targets {
+    runner.note(signals.next(wait: 0s))
+    if runner.interruption is not none { break }
+    runner.add(job, target, launch(job, target))
   }
 
-  while not running.is_empty() {
-    running.wait()
-    while running.next() is some(event) {
-      match event {
-        :output(index, bytes) => runs[index].stdout.add(bytes)
-        :error(index, bytes) => runs[index].stderr.add(bytes)
-        :exited(index, ending) => runs[index].ending = ending
-        :writable(_) => {}
-      }
-    }
-  }
+  while not runner.running.is_empty() { runner.handle_events(signals) }
 
+  Runner { runs, interruption, .. } = take runner
   var outcomes = List<Outcome>()
   for run in take runs { outcomes.push(run.finish()) }
-  outcomes
+  WaveResult { outcomes, interruption }
+}
+
+fn Runner.add(edit self, job: Job, target: Target, take started: exec.StartResult) {
+  stop = exec.StopOptions { grace, read_after: job.linger }
+  if not @running.add(@runs.size, started, job.timeout, stop) { panic("each index is added once") }
+  capture = Capture.new(Masker.new(target, job.masks))
+  @runs.push(Run { stdout: capture, stderr: capture })
+}
+
+// Waits for output, an exit or a signal, and handles all that has arrived.
+fn Runner.handle_events(edit self, signals: SignalQueue) {
+  (_, signal) = tasks.race(() => @running.wait(), () => signals.next())
+  while @running.next() is some(event) {
+    match event {
+      :output(index, bytes) => @runs[index].stdout.add(bytes)
+      :error(index, bytes) => @runs[index].stderr.add(bytes)
+      :exited(index, ending) => @runs[index].ending = ending
+      :writable(_) => {}
+    }
+  }
+
+  @note(signal)
+}
+
+// At the first signal, starts stopping every command. Their pipes are still read until they end.
+fn Runner.note(edit self, signal: SignalKind?) {
+  if signal is none or @interruption is not none { return }
+  @interruption = signal
+  for index in 0..@runs.size { @running.stop(index) }
 }
 
 fn Run.finish(take self) -> Outcome {
@@ -92,7 +118,8 @@ fn status_of(ending: exec.RunResult) -> Status {
     :failed(reason) => :launch_failed("{reason}")
     :timed_out => :timed_out(how_it_stopped(ending))
     :needs_terminal => :needed_terminal(how_it_stopped(ending))
-    :canceled | :too_large => panic("nothing cancels a command, or limits its output")
+    :canceled => :interrupted(how_it_stopped(ending))
+    :too_large => panic("nothing limits a command's output")
   }
 }
 

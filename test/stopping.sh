@@ -22,3 +22,19 @@ kill "$(cat svc-1/pid)"
 # Closing its pipes doesn't end a command.
 expect_exit 1 svc-1 -- sh -c 'exec >&- 2>&-; sleep 0.2; exit 7'
 expect_line '== 1 target: exit 7'
+
+# SIGTERM is noticed while a command floods its pipe. Each command gets to clean up, and is reported.
+"$PROGRAM" svc-* -- sh -c \
+  'trap "echo cleaned up >&2; exit 0" TERM; yes & echo $! > flooding; wait' > out 2> err &
+tool=$!
+for _ in $(seq 1000); do
+  [ "$(cat svc-*/flooding 2> /dev/null | wc -l)" != 3 ] || break
+  sleep 0.01
+done
+kill -TERM "$tool"
+code=0
+wait "$tool" || code=$?
+[ "$code" = 143 ] || fail "exit $code after SIGTERM"
+expect_line '   | cleaned up'
+expect_line '== 3 targets: never started'
+! is_running svc-1/flooding || fail 'a signal left a process running'
