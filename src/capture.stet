@@ -1,32 +1,57 @@
-// Collects one stream of one command as it arrives, and masks it line by line.
+// Collects one stream of one command as it arrives, and masks it line by line. It takes bounded
+// memory, since running out would kill every command midway and lose the report.
+import codec
+import sha256 { Sha256 }
 import ./mask { Masker }
+
+// A longer line is masked in pieces of this size.
+const max_piece_bytes = 1 << 20
 
 pub type Capture {
   masker: Masker,
+  keep_bytes: Size,
   line: List<u8> = [],  // the line that hasn't ended yet, which isn't masked
-  masked: List<u8> = [],
+  kept: List<u8> = [],  // the start of the masked output
+  // The rest of the masked output is compared by its hash.
+  rest_hash: Sha256 = Sha256.new(),
+  rest_size: Int = 0,
 }
+  claim @kept.size <= @keep_bytes and @line.size <= max_piece_bytes
 
-pub fn Capture.new(masker: Masker) -> Capture { Capture { masker } }
+pub fn Capture.new(masker: Masker, keep_bytes: Size) -> Capture { Capture { masker, keep_bytes } }
 
 // A chunk may end anywhere, even in the middle of a name.
 pub fn Capture.add(edit self, chunk: [u8]) {
   for byte in chunk {
     if byte == '\n' {
       @mask_line()
-      @masked.push('\n')
+      @store("\n")
     } else {
+      if @line.size == max_piece_bytes { @mask_line() }
       @line.push(byte)
     }
   }
 }
 
 fn Capture.mask_line(edit self) {
-  @masked.extend(@masker.mask(@line))
+  claim @line.is_empty()
+
+  @store(@masker.mask(@line))
   @line.clear()
 }
 
+fn Capture.store(edit self, masked: [u8]) {
+  fitting = masked.first_items(@keep_bytes - @kept.size)
+  @kept.extend(fitting)
+  @rest_hash.add(masked[fitting.size..])
+  @rest_size += masked.size - fitting.size
+}
+
+// Returns the masked output. If there was too much to keep, a last line stands for the rest.
 pub fn Capture.finish(take self) -> List<u8> {
   @mask_line()
-  @masked
+  if @rest_size == 0 { return @kept }
+
+  rest = "{@rest_size.with_noun("more byte")} with SHA-256 {codec.hex(@rest_hash.digest())}"
+  concat([@kept, if @kept.ends_with("\n") { "" } else { "\n" }, mask.placeholder(rest), "\n"])
 }

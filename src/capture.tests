@@ -1,14 +1,8 @@
-import ./mask
 import ./target { Target }
 
-fn captured(chunks: [[u8]]) -> List<u8> {
-  var capture = Capture.new(Masker.new(Target {
-    label: "api",
-    folder: "api",
-    name: "api",
-    real_path: "/srv/api",
-  }))
-
+fn captured(chunks: [[u8]], name: Str = "api", keep_bytes: Size = 1000) -> List<u8> {
+  folder = Target { label: name, folder: "unused", name, real_path: "/srv/{name}" }
+  var capture = Capture.new(Masker.new(folder), keep_bytes)
   for chunk in chunks { capture.add(chunk) }
   capture.finish()
 }
@@ -18,4 +12,31 @@ test "it doesn't matter where a chunk ends" {
   cut = each(0..=output.size)
   expect mask.without_markers(captured([output[..cut], output[cut..]]))
     == "\{name} is up\n\nin \{path}, apis\n\{name}"
+}
+
+test "output that isn't kept is replaced by its size and hash" {
+  expect mask.without_markers(captured(["okabc"], keep_bytes: 2))
+    == "ok\n\{3 more bytes with SHA-256 "
+      + "ba7816bf8f01cfea414140de5dae2223b00361a396177a9cb410ff61f20015ad}\n"
+}
+
+test "output that isn't kept is still masked and compared" {
+  keep_bytes = each(0..20)
+  usual = captured(["api is up\napi ok\n"], "api", keep_bytes)
+  expect captured(["billing is up\nbilling ok\n"], "billing", keep_bytes) == usual
+  expect captured(["api is up\napi no\n"], "api", keep_bytes) != usual
+}
+
+table Token   | bytes: [u8] {
+  name        | "api "
+  placeholder | `{name} `
+  marker      | [0xff]
+  newline     | "\n"
+}
+
+test "one target's different outputs never look alike" (a: List<Token>, b: List<Token>, keep: u8) {
+  keep_bytes = Int(keep) % 16
+  expect (captured(a.map(token => token.bytes), "api", keep_bytes)
+      == captured(b.map(token => token.bytes), "api", keep_bytes))
+    == (a == b)
 }

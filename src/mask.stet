@@ -93,7 +93,7 @@ fn add_literal(edit masked: List<u8>, byte: u8) {
   masked.push(byte)
 }
 
-fn placeholder(name: Str) -> List<u8> { concat([[marker], "\{{name}}"]) }
+pub fn placeholder(name: Str) -> List<u8> { concat([[marker], "\{{name}}"]) }
 
 // Returns masked output as it's shown to the user.
 pub fn without_markers(masked: [u8]) -> List<u8> {

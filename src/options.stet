@@ -14,6 +14,7 @@ data Options {
   masks: List<Text>,                  // a variable part of the output, as 'took {number}ms'
   timeout: Timeout?,                  // stop a command that runs for longer, as 90s
   linger: Linger = 2s,                // how long to read from what a command leaves running
+  keep: Size = 1 << 20,               // how much of each stream to keep for the report
   operands: List<Operand>,
 }
 
@@ -25,6 +26,7 @@ type Operand =
   | separator
 
 Options is cli.Cli {
+  keep as "--keep BYTES"
   masks as "--mask PATTERN"
   max_failures as "--max-failures LIMIT", max_unfamiliar as "--max-unfamiliar LIMIT"
 }
@@ -61,6 +63,7 @@ pub fn read() -> Request {
       masks,
       timeout: options.timeout else forever,
       linger: options.linger,
+      keep_bytes: options.keep,
     },
     policy: Policy {
       first_wave: options.first,

@@ -17,6 +17,7 @@ pub data Job {
   timeout: Duration,
   // How long to keep reading after a command exits, if something that it started has its pipes.
   linger: Duration,
+  keep_bytes: Size,  // of each stream
 }
 
 // How long a command has to clean up, between SIGTERM and SIGKILL.
@@ -55,7 +56,7 @@ pub fn run_wave(job: Job, targets: [Target], signals: SignalQueue) -> WaveResult
 fn Runner.add(edit self, job: Job, target: Target, take started: exec.StartResult) {
   stop = exec.StopOptions { grace, read_after: job.linger }
   if not @running.add(@runs.size, started, job.timeout, stop) { panic("each index is added once") }
-  capture = Capture.new(Masker.new(target, job.masks))
+  capture = Capture.new(Masker.new(target, job.masks), job.keep_bytes)
   @runs.push(Run { stdout: capture, stderr: capture })
 }
 
