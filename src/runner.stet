@@ -40,9 +40,8 @@ pub fn run_wave(job: Job, targets: [Target], signals: SignalQueue) -> WaveResult
   // The commands aren't sent any input, so they need no room to queue it.
   var runner = Runner { running: Children<Int>.new(0) }
   for target in targets {
-    runner.note(signals.next(wait: 0s))
-    if runner.interruption is not none { break }
-    runner.add(job, target, launch(job, target))
+    started = runner.launch_when_possible(job, target, signals) else break
+    runner.add(job, target, started)
   }
 
   while not runner.running.is_empty() { runner.handle_events(signals) }
@@ -51,6 +50,28 @@ pub fn run_wave(job: Job, targets: [Target], signals: SignalQueue) -> WaveResult
   var outcomes = List<Outcome>()
   for run in take runs { outcomes.push(run.finish()) }
   WaveResult { outcomes, interruption }
+}
+
+// A wave may need more pipes than this process can have open. Its later targets then wait for
+// earlier ones to end, since the shortage is no fault of theirs. Returns none after a signal.
+fn Runner.launch_when_possible(
+  edit self,
+  job: Job,
+  target: Target,
+  signals: SignalQueue,
+) -> exec.StartResult? {
+  // A launch is repeated only if it's certain that the command didn't run.
+  claim before launch(_, _) {
+    every launch(_, _) returned earlier { earlier is :failed(:too_many) }
+  }
+
+  loop {
+    @note(signals.next(wait: 0s))
+    if @interruption is not none { return none }
+    started = launch(job, target)
+    if started is not :failed(:too_many) or @running.is_empty() { return started }
+    @handle_events(signals)
+  }
 }
 
 fn Runner.add(edit self, job: Job, target: Target, take started: exec.StartResult) {
@@ -116,6 +137,9 @@ fn status_of(ending: exec.RunResult) -> Status {
     :killed(signal) => :killed(signal)
     :not_runnable => :launch_failed("it isn't a program, and has no #! line")
     :failed(:missing) => :launch_failed("no such program")
+    :failed(:not_folder) => :launch_failed("its folder is gone")
+    :failed(:busy | :canceled | :other) =>
+      :launch_failed("the system failed, and it may have begun")
     :failed(reason) => :launch_failed("{reason}")
     :timed_out => :timed_out(how_it_stopped(ending))
     :needs_terminal => :needed_terminal(how_it_stopped(ending))

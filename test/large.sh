@@ -19,3 +19,11 @@ grep -q '^   + {.* more bytes with SHA-256 ' out || fail 'the difference is not 
 expect_exit 0 --keep 100 --mask 'a {text}!' svc-00[12] -- sh -c \
   'yes a | tr "\n" " " | head -c 20000000'
 expect_line '== 2 targets: exit 0'
+
+# A wave that needs more pipes than may be open still runs every target, once.
+(
+  ulimit -n 64
+  expect_exit 0 --first 200 svc-* -- sh -c 'echo "$FANFOLD_NAME" >> ran; sleep 0.05; echo done'
+)
+expect_line '== 200 targets: exit 0'
+[ "$(cat svc-*/ran)" = "$(ls -d svc-*)" ] || fail 'a target was skipped or run twice'

@@ -41,3 +41,7 @@ expect_exit 0 svc-* -- sh -c 'echo "$FANFOLD_NAME is up"; echo "no cache in $(pw
 expect_line '== 200 targets: exit 0'
 expect_line '   | {name} is up'
 expect_line '   | no cache in {path}'
+
+# A folder that disappears during the run is a failure of that target.
+expect_exit 1 --first 1 svc-199 svc-200 -- rm -r ../svc-200
+expect_line "== 1 target: couldn't launch: its folder is gone"
