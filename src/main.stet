@@ -16,12 +16,12 @@ import ./target { Target }
 claim never uses programs except [runner.run_wave]
 claim never uses runner.run_wave except [roll_out]
 
-table ExitCode  | code: u8 {
-  all_succeeded | 0
-  some_failed   | 1
-  refused       | 2
-  halted        | 3
-  report_lost   | 4
+table ExitCode       | code: u8 {
+  all_succeeded      | 0
+  some_failed        | 1
+  refused            | 2
+  halted             | 3
+  report_not_written | 4
 }
 
 // Runs waves until the rollout offers no more, or until a signal arrives, which it then returns.
@@ -78,16 +78,30 @@ fn exit_code_for(rollout: Rollout) -> ExitCode {
   if rollout.failures > 0 or rollout.is_over_limit() { :some_failed } else { :all_succeeded }
 }
 
-fn complain(exit: ExitCode, message: Str) -> u8 {
-  io.report(exit.code, "fanfold: {system.unquoted_line(message)}")
+// The report is the only record of which targets ran, so if it can't be written it goes to standard
+// error. A reader such as `head` leaves on purpose, but Ctrl-C ends a `tee` too.
+fn print_report(text: Str, was_interrupted: Bool) -> Bool {
+  io.write_stdout(text) catch e {
+    if e.reason is not :closed or was_interrupted {
+      io.print_error("fanfold: {e.unquoted()}, so the report is here:\n{text.trim_end()}")
+    }
+
+    return false
+  }
+
+  true
+}
+
+fn refuse(message: Str) -> u8 {
+  io.report(ExitCode.refused.code, "fanfold: {system.unquoted_line(message)}")
 }
 
 fn main() -> u8 {
   request = options.read() catch e { return cli.report(e) }
   targets = target.resolve_all(request.folders) catch e {
     return match e {
-      target.Refused(refused) => complain(:refused, refused.reason)
-      io.Error(error) => complain(:refused, error.unquoted())
+      target.Refused(refused) => refuse(refused.reason)
+      io.Error(error) => refuse(error.unquoted())
     }
   }
 
@@ -97,12 +111,14 @@ fn main() -> u8 {
     signals => roll_out(edit rollout, request.job, targets, signals),
   )
 
-  labels = targets.map(each => copy each.label)
-  io.write_stdout(report.render(rollout, labels, interruption)) catch e {
-    return complain(:report_lost, "the report was lost: {e}")
+  text = report.render(rollout, targets.map(each => copy each.label), interruption)
+  exit = if print_report(text, interruption is not none) {
+    exit_code_for(rollout)
+  } else {
+    :report_not_written
   }
 
   // A shell expects a program to end by the signal that stopped it.
   if interruption is some(signal) { Signals.exit_with_signal(signal) }
-  exit_code_for(rollout).code
+  exit.code
 }

@@ -152,5 +152,17 @@ test "a report that nobody reads is exit 4" {
     process = start_command("{six} -- maintain")
     process.close_output()
     expect process.wait_for_exit(1m) == 4
+    expect not process.stderr().contains("== 6 targets")
+  })
+}
+
+test "the report goes to standard error if Ctrl-C also ended its reader" {
+  with_fleet([Script { steps: [:sleep(1h)] }], () => {
+    process = start_command("{six} -- maintain")
+    _ = tasks.sleep(1m)
+    process.close_output()
+    process.signal(:int)
+    expect process.wait_for_exit(1m) == 130
+    expect process.stderr().contains("== 3 targets: never started\n   srv/d srv/e srv/f\n")
   })
 }

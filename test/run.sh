@@ -45,3 +45,9 @@ expect_line '   | no cache in {path}'
 # A folder that disappears during the run is a failure of that target.
 expect_exit 1 --first 1 svc-199 svc-200 -- rm -r ../svc-200
 expect_line "== 1 target: couldn't launch: its folder is gone"
+
+# A full disk doesn't lose the report.
+code=0
+"$PROGRAM" svc-001 -- true > /dev/full 2> out || code=$?
+[ "$code" = 4 ] || fail "exit $code with a full disk"
+expect_line '== 1 target: exit 0'
