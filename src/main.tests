@@ -166,3 +166,96 @@ test "the report goes to standard error if Ctrl-C also ended its reader" {
     expect process.stderr().contains("== 3 targets: never started\n   srv/d srv/e srv/f\n")
   })
 }
+
+// What one target's command does. `delay` varies the order in which a wave's commands end.
+data Behavior { code: Code, word: Word, delay: u8 }
+
+table Code      | number: Int {
+  success       | 0
+  also_success  | 0
+  still_success | 0
+  failure       | 1
+  other_failure | 2
+}
+
+type Word = updated | current | skipped
+type Small = Int where 0 <= it <= 3
+
+fn is_alike(a: Behavior, b: Behavior) -> Bool {
+  a.code.number == b.code.number and a.word == b.word
+}
+
+// Works out how many targets run, from the words of SPEC.md and README.md.
+fn model_started(fleet: [Behavior], first: Int, max_failures: Int, max_unfamiliar: Int) -> Int {
+  var started = 0, size = first, unfamiliar = 0
+  while started < fleet.size {
+    earlier = fleet[..started].filter(each => each.code.number == 0)
+    wave = fleet[started..].first_items(size)
+    successes = wave.filter(each => each.code.number == 0)
+    familiar = if earlier.is_empty() {
+      successes.map(a => successes.count(b => is_alike(a, b))).max() else 0
+    } else {
+      successes.count(a => earlier.any(b => is_alike(a, b)))
+    }
+
+    unfamiliar += successes.size - familiar
+    started += wave.size
+    size *= 2
+    failures = fleet[..started].count(each => each.code.number != 0)
+    if failures > max_failures or unfamiliar > max_unfamiliar { break }
+  }
+
+  started
+}
+
+// Returns each heading of a report, without its count, and the targets that are listed below it.
+fn listed_targets(report: Str) -> List<(Text, Text)> {
+  var listed = List<(Text, Text)>()
+  lines = report.lines()
+  for at, line in lines {
+    if line.starts_with("== ") { listed.push((line.cut(':').1 else "", lines[at + 1].trim())) }
+  }
+
+  listed
+}
+
+test "the groups in the report match a simple model" (
+  fleet: [Behavior; 6],
+  extra: Small,
+  max_failures: Small,
+  max_unfamiliar: Small,
+) {
+  names = six.words().list()
+  started = model_started(fleet, 1 + extra, max_failures, max_unfamiliar)
+  var expected = List<(Text, Text)>()
+  for behavior in fleet[..started] {
+    var alike = List<Str>()
+    for other in 0..started {
+      if is_alike(fleet[other], behavior) { alike.push(names[other]) }
+    }
+
+    expected.push_unique((" exit {behavior.code.number}", alike.join(" ")))
+  }
+
+  if started < 6 {
+    expected.push((" never started", names[started..].join(" ")))
+  }
+
+  var scripts = List<Script>()
+  for index, behavior in fleet {
+    steps: List<exec.ScriptStep> = [
+      :stdout("/here/{names[index]}: "),
+      :sleep(1s * Int(behavior.delay)),
+      :stdout(behavior.word.name),
+    ]
+    scripts.push(Script { code: behavior.code.number, steps })
+  }
+
+  with_fleet(scripts, () => {
+    limits = "--max-failures {max_failures} --max-unfamiliar {max_unfamiliar}"
+    result = run_command("--first {1 + extra} {limits} {six} -- maintain")
+    expect listed_targets(result.stdout).sorted() == expected.sorted()
+    expect Exec.calls.count(call => call[0] == "maintain") == started
+    expect (result.exit_code == 3) == (started < 6)
+  })
+}
