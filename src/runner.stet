@@ -39,7 +39,9 @@ pub fn run_wave(job: Job, targets: [Target], signals: SignalQueue) -> WaveResult
 
   // The commands aren't sent any input, so they need no room to queue it.
   var runner = Runner { running: Children<Int>.new(0) }
-  for target in targets {
+  for launched, target in targets {
+    invariant runner.runs.size == launched
+
     started = runner.launch_when_possible(job, target, signals) else break
     runner.add(job, target, started)
   }
@@ -60,6 +62,9 @@ fn Runner.launch_when_possible(
   target: Target,
   signals: SignalQueue,
 ) -> exec.StartResult? {
+  claim @runs.size == old @runs.size
+  claim if result is none { @interruption is not none }
+
   // A launch is repeated only if it's certain that the command didn't run.
   claim before launch(_, _) {
     every launch(_, _) returned earlier { earlier is :failed(:too_many) }
@@ -83,6 +88,9 @@ fn Runner.add(edit self, job: Job, target: Target, take started: exec.StartResul
 
 // Waits for output, an exit or a signal, and handles all that has arrived.
 fn Runner.handle_events(edit self, signals: SignalQueue) {
+  claim @runs.size == old @runs.size
+  claim if old @interruption is not none { @interruption is not none }
+
   (_, signal) = tasks.race(() => @running.wait(), () => signals.next())
   while @running.next() is some(event) {
     match event {
