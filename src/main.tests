@@ -112,6 +112,19 @@ test "a signal stops the running commands, and every target is still reported" {
   })
 }
 
+test "a signal during a launch leaves the rest of the wave unstarted" {
+  with_fleet([Script {}], () => {
+    process = start_command("--first 6 {six} -- maintain")
+    while Exec.calls.count(call => call[0] == "maintain") < 3 { _ = tasks.yield_now() }
+    process.signal(:int)
+    expect process.wait_for_exit(1m) == 130
+    launched = Exec.calls.count(call => call[0] == "maintain")
+    unstarted = six.words().list()[launched..].join(" ")
+    expect process.stdout().contains("never started\n   {unstarted}\n")
+    expect process.stdout().contains(": exit 0\n   srv/a")
+  })
+}
+
 test "a command that can't be launched is a failure of its targets" {
   with_fleet([], () => {
     Exec.only_scripts = true

@@ -108,7 +108,15 @@ fn Runner.handle_events(edit self, signals: SignalQueue) {
 fn Runner.note(edit self, signal: SignalKind?) {
   if signal is none or @interruption is not none { return }
   @interruption = signal
-  for index in 0..@runs.size { @running.stop(index) }
+  for index in 0..@runs.size {
+    // A command may have ended unnoticed while others were being launched. It keeps its own status,
+    // but a long `linger` mustn't hold up the report.
+    if @running.child(index) is some(child) and Exec.has_ended(child) {
+      @running.set_time_limit(index, grace)
+    } else {
+      @running.stop(index)
+    }
+  }
 }
 
 fn Run.finish(take self) -> Outcome {
