@@ -17,3 +17,29 @@
 5. The command never runs twice for one target.
 6. Results are folded together exactly when they differ in nothing but their masked parts.
 7. However much a command prints, on either stream, it's never left blocked on a full pipe.
+
+## Other rules
+- Every folder is checked before anything runs. One that's missing, or is named twice by any spelling
+  or link, is refused.
+- A relative program, such as `./migrate`, is looked up in each target's folder. A command that can't
+  be launched is a failure of its target, and isn't in the list never started.
+- A wave that has begun runs to its end, even if its first results pass a limit.
+- If a wave needs more files than may be open, its later targets start as earlier ones end.
+- A failure counts only as a failure, and never as unfamiliar too.
+- If groups tie in size, the one that appeared first is the most common.
+- The two streams are compared separately, so the order of lines between them doesn't matter.
+- A command that's stopped gets SIGTERM, and SIGKILL 5 s later, along with all that it started. It's a
+  failure however it then exits. If fanfold itself gets SIGKILL, so do the commands, with no report.
+- What a command leaves running when it exits by itself isn't killed. If that still has the pipes
+  after `--linger`, they're closed, and the result says "with its output left open". So a service
+  should send its output elsewhere.
+- Commands have no terminal, so they can't ask for a password.
+- A name or a pattern doesn't match inside a longer run of ASCII letters and digits, except that a
+  pattern may begin or end there with `{number}`. If a target is a link, its folder's own name is
+  masked too.
+- A hole takes at least one character, and ends where the text after it first appears. The leftmost
+  match wins, then the longest, and then the earliest pattern, with names last.
+- Masks don't span lines, and a line of over 1 MiB is masked in pieces of that size.
+- Control characters and invalid bytes in output are shown as `\xhh`. Targets are quoted for a shell.
+- If the report can't be written, it goes to standard error, unless its reader just left, as `head`
+  does, in a run that wasn't interrupted.
