@@ -23,6 +23,9 @@ pub data Job {
 // How long a command has to clean up, between SIGTERM and SIGKILL.
 const grace = 5s
 
+// How often the pipes are read while a wave is being launched.
+const poll_interval = 10ms
+
 // What's known so far about one target's command.
 data Run { ending: exec.RunResult? = none, stdout: Capture, stderr: Capture }
 
@@ -39,11 +42,20 @@ pub fn run_wave(job: Job, targets: [Target], signals: SignalQueue) -> WaveResult
 
   // The commands aren't sent any input, so they need no room to queue it.
   var runner = Runner { running: Children<Int>.new(0) }
+  var last_poll = Clock.monotonic()
   for launched, target in targets {
     invariant runner.runs.size == launched
 
     started = runner.launch_when_possible(job, target, signals) else break
     runner.add(job, target, started)
+
+    // A wide wave takes seconds to launch, and its first commands mustn't wait that long on a full
+    // pipe while their timeouts run.
+    if Clock.monotonic() - last_poll >= poll_interval {
+      tasks.limit_waits(0s, () => runner.running.wait())
+      runner.record_events()
+      last_poll = Clock.monotonic()
+    }
   }
 
   while not runner.running.is_empty() { runner.handle_events(signals) }
@@ -92,6 +104,11 @@ fn Runner.handle_events(edit self, signals: SignalQueue) {
   claim if old @interruption is not none { @interruption is not none }
 
   (_, signal) = tasks.race(() => @running.wait(), () => signals.next())
+  @record_events()
+  @note(signal)
+}
+
+fn Runner.record_events(edit self) {
   while @running.next() is some(event) {
     match event {
       :output(index, bytes) => @runs[index].stdout.add(bytes)
@@ -100,8 +117,6 @@ fn Runner.handle_events(edit self, signals: SignalQueue) {
       :writable(_) => {}
     }
   }
-
-  @note(signal)
 }
 
 // At the first signal, starts stopping every command. Their pipes are still read until they end.

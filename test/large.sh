@@ -27,3 +27,13 @@ expect_line '== 2 targets: exit 0'
 )
 expect_line '== 200 targets: exit 0'
 [ "$(cat svc-*/ran)" = "$(ls -d svc-*)" ] || fail 'a target was skipped or run twice'
+
+# Pipes are read even while a wide wave is still being launched. So its first command gets past a
+# full pipe before its last one begins.
+mkdir $(seq -f 'wide-%04g' 1000)
+expect_exit 0 --first 1000 --max-unfamiliar 1 wide-* -- sh -c '
+  case $FANFOLD_NAME in
+    wide-0001) head -c 200000 /dev/zero; touch ../drained ;;
+    wide-1000) [ -e ../drained ] || touch ../blocked ;;
+  esac'
+[ ! -e blocked ] || fail 'a command was left blocked while its wave was launched'
