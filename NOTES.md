@@ -41,5 +41,6 @@
   match wins, then the longest, and then the earliest pattern, with names last.
 - Masks don't span lines, and a line of over 1 MiB is masked in pieces of that size.
 - Control characters and invalid bytes in output are shown as `\xhh`. Targets are quoted for a shell.
+- A signal that comes while the report is being made or written takes effect once it's all written.
 - If the report can't be written, it goes to standard error, unless its reader just left, as `head`
   does, in a run that wasn't interrupted.

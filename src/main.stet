@@ -6,7 +6,7 @@ import io
 import sockets { SignalQueue }
 import system
 import unix { SignalKind }
-import ./options
+import ./options { Request }
 import ./report
 import ./rollout { Rollout }
 import ./runner { Job }
@@ -78,18 +78,29 @@ fn exit_code_for(rollout: Rollout) -> ExitCode {
   if rollout.failures > 0 or rollout.is_over_limit() { :some_failed } else { :all_succeeded }
 }
 
-// The report is the only record of which targets ran, so if it can't be written it goes to standard
-// error. A reader such as `head` leaves on purpose, but Ctrl-C ends a `tee` too.
-fn print_report(text: Str, was_interrupted: Bool) -> Bool {
-  io.write_stdout(text) catch e {
-    if e.reason is not :closed or was_interrupted {
-      io.print_error("fanfold: {e.unquoted()}, so the report is here:\n{text.trim_end()}")
-    }
+// Runs the waves and prints the report. A signal can't cut the report short, since it's the only
+// record of which targets ran.
+fn run(request: Request, targets: [Target], signals: SignalQueue) -> ExitCode {
+  var rollout = Rollout.new(request.policy, targets.size)
+  interruption = roll_out(edit rollout, request.job, targets, signals)
+  text = report.render(rollout, targets.map(each => copy each.label), interruption)
+  write_error = print_report(text)
+  signal = interruption else signals.next(wait: 0s)
 
-    return false
+  // A reader such as `head` leaves on purpose, but Ctrl-C ends a `tee` too.
+  if write_error is some(e) and (e.reason is not :closed or signal is not none) {
+    io.print_error("fanfold: {e.unquoted()}, so the report is here:\n{text.trim_end()}")
   }
 
-  true
+  // A shell expects a program to end by the signal that stopped it.
+  if signal is some(kind) { Signals.exit_with_signal(kind) }
+  if write_error is none { exit_code_for(rollout) } else { :report_not_written }
+}
+
+// Returns the error, if the report couldn't be written.
+fn print_report(text: Str) -> io.Error? {
+  io.write_stdout(text) catch e { return e }
+  none
 }
 
 fn refuse(message: Str) -> u8 {
@@ -105,20 +116,5 @@ fn main() -> u8 {
     }
   }
 
-  var rollout = Rollout.new(request.policy, targets.size)
-  interruption = sockets.receive_signals(
-    [:int, :term, :hup],
-    signals => roll_out(edit rollout, request.job, targets, signals),
-  )
-
-  text = report.render(rollout, targets.map(each => copy each.label), interruption)
-  exit = if print_report(text, interruption is not none) {
-    exit_code_for(rollout)
-  } else {
-    :report_not_written
-  }
-
-  // A shell expects a program to end by the signal that stopped it.
-  if interruption is some(signal) { Signals.exit_with_signal(signal) }
-  exit.code
+  sockets.receive_signals([:int, :term, :hup], signals => run(request, targets, signals)).code
 }

@@ -38,3 +38,14 @@ wait "$tool" || code=$?
 expect_line '   | cleaned up'
 expect_line '== 3 targets: never started'
 ! is_running svc-1/flooding || fail 'a signal left a process running'
+
+# A signal doesn't cut the report short. The reader takes one line, so the tool is then writing a
+# report that's too long for the pipe.
+mkfifo report
+"$PROGRAM" --keep 10000000 svc-1 -- seq 500000 > report 2> err &
+tool=$!
+{ read -r _; kill -TERM "$tool"; sleep 0.2; cat; } < report > out
+code=0
+wait "$tool" || code=$?
+[ "$code" = 143 ] || fail "exit $code after SIGTERM during the report"
+expect_line 'Finished after 1 wave: 1 of 1 run, 0 failed (limit 0), 0 unfamiliar (limit 0).'
