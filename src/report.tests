@@ -92,6 +92,20 @@ test "output can't pass for a heading, or control the terminal" {
     .contains("   | \n   | == 9 targets\\x0d\n   \\ no newline at the end\n")
 }
 
+test "each way of ending has its own heading" {
+  (status, heading): (Status, Str) = each(
+    (:exited(255), "exit 255"),
+    (:killed(33), "killed by signal 33"),
+    (:timed_out(:exited(3)), "timed out, then exit 3"),
+    (:timed_out(:unseen), "timed out, and may still be running"),
+    (:interrupted(:killed(9)), "interrupted, then killed by SIGKILL"),
+    (:needed_terminal(:killed(15)), "needed a terminal, then killed by SIGTERM"),
+    (:launch_failed("denied"), "couldn't launch: denied"),
+  )
+  expect describe(Outcome { status }) == heading
+  expect describe(Outcome { status, is_left_open: true }) == "{heading}, with its output left open"
+}
+
 test "a long list of targets is wrapped, and none is left out" {
   report = report_on([printed("")], waiting: 199)
   expect report.lines().all(line => line.size <= 100)

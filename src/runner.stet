@@ -35,16 +35,35 @@ pub data WaveResult { outcomes: List<Outcome>, interruption: SignalKind? }
 // `running` and `runs` are both indexed by a target's place in the wave.
 type Runner { running: Children<Int>, runs: List<Run> = [], interruption: SignalKind? = none }
 
+// Whether each ending in `runs` was either there `earlier`, or has since come from that very child.
+spec fn has_own_endings(runs: [Run], earlier: [Run]) -> Bool {
+  every index, run in runs {
+    if run.ending is some(ending) {
+      (index < earlier.size and earlier[index].ending == run.ending)
+        or any Children<Int>.next(_) returned some(:exited(key, seen)) {
+          key == index and seen == ending
+        }
+    }
+  }
+}
+
 // Launches the targets in order, and returns once all of their commands have ended.
 pub fn run_wave(job: Job, targets: [Target], signals: SignalQueue) -> WaveResult {
   claim result.outcomes.size <= targets.size
   claim if result.interruption is none { result.outcomes.size == targets.size }
 
+  // Each outcome's status comes from the exit of that target's own command.
+  claim every index, outcome in result.outcomes {
+    any Children<Int>.next(_) returned some(:exited(key, ending)) {
+      key == index and is_true_to(outcome.status, ending)
+    }
+  }
+
   // The commands aren't sent any input, so they need no room to queue it.
   var runner = Runner { running: Children<Int>.new(0) }
   var last_poll = Clock.monotonic()
   for launched, target in targets {
-    invariant runner.runs.size == launched
+    invariant runner.runs.size == launched and has_own_endings(runner.runs, [])
 
     started = runner.launch_when_possible(job, target, signals) else break
     runner.add(job, target, started)
@@ -58,7 +77,11 @@ pub fn run_wave(job: Job, targets: [Target], signals: SignalQueue) -> WaveResult
     }
   }
 
-  while not runner.running.is_empty() { runner.handle_events(signals) }
+  while not runner.running.is_empty() {
+    invariant has_own_endings(runner.runs, [])
+
+    runner.handle_events(signals)
+  }
 
   Runner { runs, interruption, .. } = take runner
   var outcomes = List<Outcome>()
@@ -74,7 +97,7 @@ fn Runner.launch_when_possible(
   target: Target,
   signals: SignalQueue,
 ) -> exec.StartResult? {
-  claim @runs.size == old @runs.size
+  claim @runs.size == old @runs.size and has_own_endings(@runs, old @runs)
   claim if result is none { @interruption is not none }
 
   // A launch is repeated only if it's certain that the command didn't run.
@@ -83,6 +106,8 @@ fn Runner.launch_when_possible(
   }
 
   loop {
+    invariant @runs.size == old @runs.size and has_own_endings(@runs, old @runs)
+
     @note(signals.next(wait: 0s))
     if @interruption is not none { return none }
     started = launch(job, target)
@@ -100,7 +125,7 @@ fn Runner.add(edit self, job: Job, target: Target, take started: exec.StartResul
 
 // Waits for output, an exit or a signal, and handles all that has arrived.
 fn Runner.handle_events(edit self, signals: SignalQueue) {
-  claim @runs.size == old @runs.size
+  claim @runs.size == old @runs.size and has_own_endings(@runs, old @runs)
   claim if old @interruption is not none { @interruption is not none }
 
   (_, signal) = tasks.race(() => @running.wait(), () => signals.next())
@@ -109,7 +134,11 @@ fn Runner.handle_events(edit self, signals: SignalQueue) {
 }
 
 fn Runner.record_events(edit self) {
+  claim @runs.size == old @runs.size and has_own_endings(@runs, old @runs)
+
   while @running.next() is some(event) {
+    invariant @runs.size == old @runs.size and has_own_endings(@runs, old @runs)
+
     match event {
       :output(index, bytes) => @runs[index].stdout.add(bytes)
       :error(index, bytes) => @runs[index].stderr.add(bytes)
@@ -135,6 +164,8 @@ fn Runner.note(edit self, signal: SignalKind?) {
 }
 
 fn Run.finish(take self) -> Outcome {
+  claim @ending is some(ending) and is_true_to(result.status, ending)
+
   Run { ending, stdout, stderr } = take self
   ended = ending else panic("every child has exited")
   Outcome {
@@ -162,7 +193,30 @@ fn launch(job: Job, target: Target) -> exec.StartResult {
   exec.start(exec.any_program(job.program, job.arguments), options)
 }
 
+// Whether `status` says just how the system saw a command end, with its own exit code or signal.
+spec fn is_true_to(status: Status, ending: exec.RunResult) -> Bool {
+  match status {
+    :exited(code) => ending.status == :exited(code)
+    :killed(signal) => ending.status == :killed(signal)
+    :timed_out(stopped) => ending.status is :timed_out and is_true_to_stop(stopped, ending)
+    :interrupted(stopped) => ending.status is :canceled and is_true_to_stop(stopped, ending)
+    :needed_terminal(stopped) =>
+      ending.status is :needs_terminal and is_true_to_stop(stopped, ending)
+    :launch_failed(_) => ending.status is :not_runnable | :failed(_)
+  }
+}
+
+spec fn is_true_to_stop(stopped: Stopped, ending: exec.RunResult) -> Bool {
+  match stopped {
+    :exited(code) => ending.stop_result is some(:exited(seen)) and seen == code
+    :killed(signal) => ending.stop_result is some(:killed(seen)) and seen == signal
+    :unseen => ending.stop_result is not some(:exited(_) | :killed(_))
+  }
+}
+
 fn status_of(ending: exec.RunResult) -> Status {
+  claim is_true_to(result, ending)
+
   match ending.status {
     :exited(code) => :exited(code)
     :killed(signal) => :killed(signal)
@@ -184,5 +238,16 @@ fn how_it_stopped(ending: exec.RunResult) -> Stopped {
     some(:exited(code)) => :exited(code)
     some(:killed(signal)) => :killed(signal)
     some(:gone | :timed_out) | none => :unseen
+  }
+}
+
+// Two commands that ran are only given one status if they ended in the same way. If they had to be
+// stopped, that includes the exit code or the signal that they then ended with.
+pub proof fn endings_are_told_apart(a: exec.RunResult, b: exec.RunResult) {
+  require status_of(a) == status_of(b)
+  claim a.status is :not_runnable | :failed(_) or a.status == b.status
+  claim if a.status is :timed_out | :canceled | :needs_terminal
+      and a.stop_result is some(:exited(_) | :killed(_)) {
+    a.stop_result == b.stop_result
   }
 }

@@ -27,3 +27,9 @@ make_fleet() {
 is_running() {
   grep -qs '^State:[[:space:]]*[^Z[:space:]]' "/proc/$(cat "$1")/status"
 }
+
+# Checks that the report has a group with this heading and only these targets.
+expect_group() {
+  [ "$(grep -xF -A 1 -- "== $1" out | sed 1d)" = "   $2" ] ||
+    fail "expected the group '$1' of $2 in: $(head -c 4000 out)"
+}
