@@ -27,6 +27,11 @@ fn with_fleet(scripts: [Script], scene: fn()) {
 
 fn ok() -> Script { Script { steps: [:stdout("ok\n")] } }
 
+// Returns the folder of each command that has been started, in order.
+fn started_folders() -> List<Text> {
+  Exec.start_settings.filter_map(start => start.folder.map(folder => folder.display()))
+}
+
 fn refusal(message: Str) -> CommandResult {
   CommandResult { exit_code: 2, stderr: "fanfold: {message}\n" }
 }
@@ -134,12 +139,37 @@ test "a command that can't be launched is a failure of its targets" {
   })
 }
 
+test "a launch that's short of files is tried again once another command has ended" {
+  with_fleet([Script { steps: [:sleep(1m), :stdout("ok\n")] }], () => {
+    process = start_command("{six} -- maintain")
+    while started_folders().is_empty() { _ = tasks.yield_now() }
+    Exec.spawn.answer_next(:failed(:too_many))
+    _ = tasks.sleep(30s)
+    expect started_folders().size < 3
+    expect process.wait_for_exit(1m) == 0
+    expect started_folders().join(" ") == six
+  })
+}
+
+test "a launch that may have begun the command isn't tried again" {
+  reason: system.FsError = each(:busy, :other)
+  with_fleet([Script { steps: [:sleep(1m)] }], () => {
+    process = start_command("{six} -- maintain")
+    while started_folders().is_empty() { _ = tasks.yield_now() }
+    Exec.spawn.answer_next(:failed(reason))
+    expect process.wait_for_exit(2m) == 3
+    expect process.stdout().contains("1 target: couldn't launch: the system failed, and it may")
+    expect started_folders().size == 2
+  })
+}
+
 test "a mistake on the command line starts nothing" {
   with_fleet([], () => {
     expect run_command("{six} srv/z -- maintain") == refusal("srv/z: no such folder")
     expect run_command("{six} srv/a/x -- maintain") == refusal("srv/a/x: not a folder")
     expect run_command("{six} '' -- maintain") == refusal("a folder's name is empty")
     expect run_command("{six} srv/b/ -- maintain") == refusal("srv/b/: the same folder as srv/b")
+    expect run_command("{six} srv/a -- maintain") == refusal("srv/a: the same folder as srv/a")
     for arguments in ["srv/a maintain", "srv/a --", "-- maintain"] {
       expect run_command(arguments)
         == refusal("expected FOLDER... -- COMMAND [ARGUMENT...] (see --help)")

@@ -52,6 +52,21 @@ pub fn run_wave(job: Job, targets: [Target], signals: SignalQueue) -> WaveResult
   claim result.outcomes.size <= targets.size
   claim if result.interruption is none { result.outcomes.size == targets.size }
 
+  // The targets are taken in order, and each child is known by its target's place in the wave.
+  claim before Runner.launch_when_possible(_, _, target, _) {
+    targets.get(Runner.launch_when_possible.calls.size) is some(next) and identical(target, next)
+  }
+
+  claim before Children<Int>.add(_, key, _, _, _) {
+    key == Runner.launch_when_possible.calls.size - 1
+  }
+
+  claim never uses exec.start except [Runner.launch_when_possible]
+
+  // Every target that was launched has an outcome, so none is reported as never started.
+  claim result.outcomes.size
+    == Runner.launch_when_possible.calls.size - Int(Runner.launch_when_possible returned none)
+
   // Each outcome's status comes from the exit of that target's own command.
   claim every index, outcome in result.outcomes {
     any Children<Int>.next(_) returned some(:exited(key, ending)) {
@@ -64,6 +79,8 @@ pub fn run_wave(job: Job, targets: [Target], signals: SignalQueue) -> WaveResult
   var last_poll = Clock.monotonic()
   for launched, target in targets {
     invariant runner.runs.size == launched and has_own_endings(runner.runs, [])
+    invariant Runner.launch_when_possible.calls.size == launched
+      and not Runner.launch_when_possible returned none
 
     started = runner.launch_when_possible(job, target, signals) else break
     runner.add(job, target, started)
@@ -101,8 +118,18 @@ fn Runner.launch_when_possible(
   claim if result is none { @interruption is not none }
 
   // A launch is repeated only if it's certain that the command didn't run.
-  claim before launch(_, _) {
-    every launch(_, _) returned earlier { earlier is :failed(:too_many) }
+  claim before exec.start(_, _) {
+    every exec.start(_, _) returned earlier { earlier is :failed(:too_many) }
+  }
+
+  // The command runs in this target's folder.
+  claim before exec.start(_, options) {
+    options.folder is some(folder) and identical(folder, target.folder)
+  }
+
+  // A target is only left as never started if its command didn't run.
+  claim if result is none {
+    every exec.start(_, _) returned started { started is :failed(:too_many) }
   }
 
   loop {

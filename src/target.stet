@@ -14,6 +14,12 @@ pub data Refused { reason: Text }
 // Checks all the folders before any is used, so that a slip in the last can't leave a run half
 // done.
 pub fn resolve_all(folders: [Path]) -> List<Target> {
+  // No folder is dropped, repeated or moved.
+  claim if succeeds {
+    result.size == folders.size
+      and every index, target in result { identical(target.folder, folders[index]) }
+  }
+
   var targets = List<Target>(), labels = Map<(Int, Int), Text>()
   for folder in folders {
     if not folder.is_valid() { fail Refused { reason: "a folder's name is empty" } }
