@@ -16,6 +16,13 @@ import ./target { Target }
 claim never uses programs except [runner.run_wave]
 claim never uses runner.run_wave except [roll_out]
 
+// There's one rollout, and it follows the policy on the command line.
+claim before roll_out(rollout, _, _, _) {
+  roll_out never called
+    and rollout.judged() == 0
+    and any options.read() returned request { rollout.policy == request.policy }
+}
+
 table ExitCode       | code: u8 {
   all_succeeded      | 0
   some_failed        | 1
@@ -50,6 +57,16 @@ fn roll_out(
     last Rollout.next_wave(_) returned some(wave)
       and identical(starting, targets[wave.start..wave.end])
   }
+
+  // An offer is used once, and is made only when all that has run is judged. So it's never stale.
+  claim before runner.run_wave(_, _, _) {
+    Rollout.next_wave.calls.size == runner.run_wave.calls.size + 1
+  }
+
+  claim before Rollout.next_wave(_) { Rollout.judge.calls.size == runner.run_wave.calls.size }
+
+  // It doesn't give up while a wave is on offer, except at a signal.
+  claim if result is none { last Rollout.next_wave(_) returned none }
 
   // No wave starts after a signal.
   claim before runner.run_wave(_, _, _) {

@@ -60,6 +60,26 @@ test "a fleet that agrees is one group" {
   })
 }
 
+// Returns the size of each wave, from the progress that a run printed.
+fn wave_sizes(progress: Str) -> List<Int> {
+  progress.lines()
+    .filter_map(line => (try (try line.cut_text(" starting ").1).words().first()).to_int())
+}
+
+test "the options set the size of each wave" {
+  (options, sizes): (Str, List<Int>) = each(
+    ("", [3, 3]),
+    ("--first 1", [1, 2, 3]),
+    ("--first 1 --growth 4", [1, 4, 1]),
+    ("--first 1 --max-wave 2", [1, 2, 2, 1]),
+    ("--first 5 --max-wave 4", [4, 2]),
+    ("--first 1 --growth {Int.max_value()}", [1, 5]),
+  )
+  with_fleet([], () => {
+    expect wave_sizes(run_command("{options} {six} -- maintain").stderr) == sizes
+  })
+}
+
 test "a slow failure is waited for, and then nothing more is launched" {
   with_fleet([ok(), Script { code: 1, steps: [:sleep(1m), :stdout("ok\n")] }], () => {
     result = run_command("{six} -- maintain")

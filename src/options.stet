@@ -37,6 +37,20 @@ Operand is cli.Cli { word as "FOLDER", separator as "--" }
 pub data Request { folders: List<Path>, job: Job, policy: Policy }
 
 pub fn read() -> Request {
+  // Each option that's parsed has its own effect on the run.
+  claim if succeeds {
+    any cli.read<Options>(_, _, _, _, _) returned given {
+      result.policy.first_wave == given.first
+        and result.policy.growth == given.growth
+        and result.policy.max_wave == given.max_wave
+        and result.policy.max_failures == given.max_failures
+        and result.policy.max_unfamiliar == given.max_unfamiliar
+        and result.job.timeout == (given.timeout else forever)
+        and result.job.linger == given.linger
+        and result.job.keep_bytes == given.keep
+    }
+  }
+
   options = cli.read<Options>("fanfold")
   var folders = List<Path>(), command = List<Text>(), is_in_command = false
   for operand in options.operands {

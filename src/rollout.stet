@@ -18,7 +18,7 @@ pub type Rollout {
   pub readonly failures: Size = 0,
   pub readonly unfamiliar: Size = 0,
 }
-  claim @groups.target_count <= @target_count
+  claim @last_wave_size <= @groups.target_count <= @target_count
   claim @failures == @groups.outcomes.count(outcome => outcome.status is not :exited(0))
 
   // Two successes can't differ without that being counted.
@@ -63,6 +63,24 @@ pub fn Rollout.next_wave(self) -> Wave? {
   // No target is skipped, and none is run again.
   claim if result is some(wave) { wave.start == @judged() and wave.end <= @target_count }
 
+  // A wave is as large as the policy asks, unless fewer targets remain.
+  spec wanted = if @last_wave_size == 0 {
+    @policy.first_wave
+  } else {
+    @last_wave_size * @policy.growth
+  }
+
+  claim if result is some(wave) {
+    wave.end == min(wave.start + min(wanted, @policy.max_wave else wanted), @target_count)
+  }
+
+  // A bad command never reaches more targets at once than the user allowed, nor a crowd of them
+  // before it has been tried on a few.
+  claim if result is some(wave) {
+    wave.end - wave.start <= (@policy.max_wave else @target_count)
+      and wave.end - wave.start <= max(@policy.first_wave, @judged() * @policy.growth)
+  }
+
   if @is_over_limit() or @judged() == @target_count { return none }
   size = @policy.wave_size(@last_wave_size, @target_count - @judged())
   Wave { number: @waves_judged + 1, start: @judged(), end: @judged() + size }
@@ -73,6 +91,7 @@ pub fn Rollout.judge(edit self, wave: [Outcome]) {
   proved require @judged() + wave.size <= @target_count
   claim @groups.outcomes == old @groups.outcomes + wave
   claim @policy == old @policy and @target_count == old @target_count
+  claim @last_wave_size == wave.size
   claim @unfamiliar == old @unfamiliar + count_unfamiliar(old @groups, wave)
 
   @unfamiliar += count_unfamiliar(@groups, wave)
