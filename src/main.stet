@@ -85,19 +85,51 @@ fn roll_out(
 }
 
 fn exit_code_for(rollout: Rollout) -> ExitCode {
+  spec outcomes = rollout.groups.outcomes
+  claim result.code
+    == if outcomes.size < rollout.target_count {
+      3
+    } else if outcomes.any(outcome => outcome.status is not :exited(0))
+        or rollout.policy.max_unfamiliar.is_passed(rollout.unfamiliar, rollout.target_count) {
+          1
+        } else {
+          0
+        }
+
   // A script that sees 0 can rely on the command having succeeded everywhere.
-  claim if result is :all_succeeded {
-    rollout.groups.outcomes.size == rollout.target_count
-      and every outcome in rollout.groups.outcomes { outcome.status is :exited(0) }
+  claim if result.code == 0 {
+    outcomes.size == rollout.target_count
+      and every outcome in outcomes { outcome.status is :exited(0) }
+  }
+
+  // Unless it has allowed unfamiliar results, it can also rely on their all being the same.
+  claim if result.code == 0 and rollout.policy.max_unfamiliar is :count(0) | :percent(0) {
+    every outcome in outcomes { outcome == outcomes[0] }
   }
 
   if rollout.judged() < rollout.target_count { return :halted }
   if rollout.failures > 0 or rollout.is_over_limit() { :some_failed } else { :all_succeeded }
 }
 
+spec fn has_ended_as(rollout: Rollout) -> Bool {
+  any roll_out(ended, _, _, _) returned _ { identical(ended, rollout) }
+}
+
 // Runs the waves and prints the report. A signal can't cut the report short, since it's the only
 // record of which targets ran.
 fn run(request: Request, targets: [Target], signals: SignalQueue) -> ExitCode {
+  // The report and the exit code are both about the rollout as it ended.
+  claim before report.render(reported, labels, _) {
+    has_ended_as(reported)
+      and labels.size == targets.size
+      and every index, label in labels { label == targets[index].label }
+  }
+
+  claim before exit_code_for(judged) { has_ended_as(judged) }
+  claim before io.write_stdout(bytes) { last report.render returned text and bytes == text.bytes }
+  claim (result.code == 4) == (not io.write_stdout returned _)
+  claim result.code == 4 or (last exit_code_for returned code and result == code)
+
   var rollout = Rollout.new(request.policy, targets.size)
   interruption = roll_out(edit rollout, request.job, targets, signals)
   text = report.render(rollout, targets.map(each => copy each.label), interruption)
@@ -125,6 +157,8 @@ fn refuse(message: Str) -> u8 {
 }
 
 fn main() -> u8 {
+  claim every run(_, _, _) returned exit { result == exit.code }
+
   request = options.read() catch e { return cli.report(e) }
   targets = target.resolve_all(request.folders) catch e {
     return match e {
