@@ -109,6 +109,17 @@ pub fn count_unfamiliar(earlier: Groups, wave: [Outcome]) -> Size {
       == wave.count(outcome => outcome.status is :exited(0) and not earlier.outcomes.has(outcome))
   }
 
+  claim if not earlier.outcomes.any(outcome => outcome.status is :exited(0)) {
+    if wave.any(outcome => outcome.status is :exited(0)) {
+      any usual in wave {
+        is_most_common_success(usual, wave)
+          and result == wave.count(outcome => outcome.status is :exited(0) and outcome != usual)
+      }
+    } else {
+      result == 0
+    }
+  }
+
   claim if result == 0 and successes_agree(earlier.outcomes) {
     successes_agree(earlier.outcomes + wave)
   }
@@ -121,11 +132,23 @@ pub fn count_unfamiliar(earlier: Groups, wave: [Outcome]) -> Size {
   wave.count(outcome => outcome.is_success() and outcome != usual)
 }
 
+pub spec fn is_most_common_success(usual: Outcome, wave: [Outcome]) -> Bool {
+  usual.status is :exited(0) and every other in wave {
+    if other.status is :exited(0) { wave.count_of(other) <= wave.count_of(usual) }
+  }
+}
+
 fn most_common_success(wave: [Outcome]) -> Outcome? {
   claim (result is none) == every outcome in wave { not outcome.is_success() }
+  claim if result is some(usual) { wave.has(usual) and is_most_common_success(usual, wave) }
 
   var counts = Map<Outcome, Int>()
-  for outcome in wave { counts.increment(outcome) }
+  for at, outcome in wave {
+    invariant every other: Outcome { (counts.get(other) else 0) == wave[..at].count_of(other) }
+
+    counts.increment(outcome)
+  }
+
   copy wave.filter(outcome => outcome.is_success()).max_by(outcome => counts[outcome])
 }
 
