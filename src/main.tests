@@ -2,6 +2,7 @@
 import exec { Script }
 import tasks
 import server/scenarios { CommandResult, run_command, start_command }
+import ./model { Listed, Plan }
 
 with scenarios
 
@@ -230,95 +231,61 @@ test "the report goes to standard error if Ctrl-C also ended its reader" {
   })
 }
 
-// What one target's command does. `delay` varies the order in which a wave's commands end.
-data Behavior { code: Code, word: Word, delay: u8 }
+// Plays one target's command, as a process on the simulated machine. Its name is split between two
+// writes, and `took` varies the order in which a wave's commands end.
+fn play(plan: Plan) -> u8 {
+  name = Env.get("FANFOLD_NAME") else panic("every command is given its name")
+  target = name.trim_prefix("svc-").to_int() else panic("every name has a number")
+  behavior = plan.behavior_of(target)
+  io.write_stdout("in /here/{name}, s")
+  _ = tasks.sleep(1s * behavior.took)
+  io.write_stdout("vc-{target} took {behavior.took}s: {behavior.stdout.name}")
+  if behavior.stderr is some(word) { io.print_error("{name} is {word.name}") }
 
-table Code      | number: Int {
-  success       | 0
-  also_success  | 0
-  still_success | 0
-  failure       | 1
-  other_failure | 2
-}
-
-type Word = updated | current | skipped
-type Small = Int where 0 <= it <= 3
-
-fn is_alike(a: Behavior, b: Behavior) -> Bool {
-  a.code.number == b.code.number and a.word == b.word
-}
-
-// Works out how many targets run, from the words of SPEC.md and README.md.
-fn model_started(fleet: [Behavior], first: Int, max_failures: Int, max_unfamiliar: Int) -> Int {
-  var started = 0, size = first, unfamiliar = 0
-  while started < fleet.size {
-    earlier = fleet[..started].filter(each => each.code.number == 0)
-    wave = fleet[started..].first_items(size)
-    successes = wave.filter(each => each.code.number == 0)
-    familiar = if earlier.is_empty() {
-      successes.map(a => successes.count(b => is_alike(a, b))).max() else 0
-    } else {
-      successes.count(a => earlier.any(b => is_alike(a, b)))
+  match behavior.ending {
+    :succeeds | :also_succeeds => {}
+    :exits(code) => return code.number
+    :dies(signal) => Signals.exit_with_signal(signal.kind)
+    :hangs => _ = tasks.sleep(1h)
+    :hangs_past_sigterm => _ = sockets.receive_signals([:term], _ => tasks.sleep(1h))
+    :hangs_then_exits(code) => {
+      _ = sockets.receive_signals([:term], signals => signals.next())
+      return code.number
     }
-
-    unfamiliar += successes.size - familiar
-    started += wave.size
-    size *= 2
-    failures = fleet[..started].count(each => each.code.number != 0)
-    if failures > max_failures or unfamiliar > max_unfamiliar { break }
   }
 
-  started
+  0
 }
 
-// Returns each heading of a report, without its count, and the targets that are listed below it.
-fn listed_targets(report: Str) -> List<(Text, Text)> {
-  var listed = List<(Text, Text)>()
-  lines = report.lines()
-  for at, line in lines {
-    if line.starts_with("== ") { listed.push((line.cut(':').1 else "", lines[at + 1].trim())) }
-  }
-
-  listed
+// Runs a test on a machine that has the plan's folders, where `maintain` behaves as it says.
+fn with_plan(plan: Plan, scene: fn()) {
+  scenarios.run(main, autostart: false, other_programs: _ => play(plan) catch _ { 99 }, () => {
+    for target in 0..plan.target_count { scenarios.write_file("{model.name_of(target)}/x", "") }
+    scene()
+  })
 }
 
-test "the groups in the report match a simple model" (
-  fleet: [Behavior; 6],
-  extra: Small,
-  max_failures: Small,
-  max_unfamiliar: Small,
-) {
-  names = six.words().list()
-  started = model_started(fleet, 1 + extra, max_failures, max_unfamiliar)
-  var expected = List<(Text, Text)>()
-  for behavior in fleet[..started] {
-    var alike = List<Str>()
-    for other in 0..started {
-      if is_alike(fleet[other], behavior) { alike.push(names[other]) }
+// Reads each heading of a report, and the targets that are listed below it.
+fn lists_in(report: Str) -> List<Listed> {
+  var lists = List<Listed>()
+  for line in report.lines() {
+    if line.starts_with("== ") { lists.push(Listed { heading: line, targets: [] }) }
+    if line.starts_with("   svc-") {
+      for word in line.words() { lists[lists.size - 1].targets.push(word) }
     }
-
-    expected.push_unique((" exit {behavior.code.number}", alike.join(" ")))
   }
 
-  if started < 6 {
-    expected.push((" never started", names[started..].join(" ")))
-  }
+  lists
+}
 
-  var scripts = List<Script>()
-  for index, behavior in fleet {
-    steps: List<exec.ScriptStep> = [
-      :stdout("/here/{names[index]}: "),
-      :sleep(1s * Int(behavior.delay)),
-      :stdout(behavior.word.name),
-    ]
-    scripts.push(Script { code: behavior.code.number, steps })
-  }
-
-  with_fleet(scripts, () => {
-    limits = "--max-failures {max_failures} --max-unfamiliar {max_unfamiliar}"
-    result = run_command("--first {1 + extra} {limits} {six} -- maintain")
-    expect listed_targets(result.stdout).sorted() == expected.sorted()
-    expect Exec.calls.count(call => call[0] == "maintain") == started
-    expect (result.exit_code == 3) == (started < 6)
+test "a whole run matches a simple model" (plan: Plan) {
+  expected = plan.expected()
+  with_plan(plan, () => {
+    result = run_command(plan.command_line())
+    expect lists_in(result.stdout) == expected.lists
+    expect result.stdout.ends_with("\n\n{expected.last_line}\n")
+    expect result.stderr == expected.progress
+    expect result.exit_code == expected.exit_code
+    expect started_folders() == expected.started
   })
 }
