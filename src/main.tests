@@ -1,8 +1,8 @@
 // These tests run the real main on a simulated machine. The scripts in test/ use real processes.
 import exec { Script }
 import tasks
-import server/scenarios { CommandResult, run_command, start_command }
-import ./model { Listed, Plan }
+import server/scenarios { CommandResult, HostProcess, run_command, start_command }
+import ./model { Listed, Plan, Seconds }
 
 with scenarios
 
@@ -31,6 +31,10 @@ fn ok() -> Script { Script { steps: [:stdout("ok\n")] } }
 // Returns the folder of each command that has been started, in order.
 fn started_folders() -> List<Text> {
   Exec.start_settings.filter_map(start => start.folder.map(folder => folder.display()))
+}
+
+fn wait_for_first_launch(process: HostProcess) {
+  while started_folders().is_empty() and process.exit_code() is none { _ = tasks.yield_now() }
 }
 
 fn refusal(message: Str) -> CommandResult {
@@ -163,7 +167,7 @@ test "a command that can't be launched is a failure of its targets" {
 test "a launch that's short of files is tried again once another command has ended" {
   with_fleet([Script { steps: [:sleep(1m), :stdout("ok\n")] }], () => {
     process = start_command("{six} -- maintain")
-    while started_folders().is_empty() { _ = tasks.yield_now() }
+    wait_for_first_launch(process)
     Exec.spawn.answer_next(:failed(:too_many))
     _ = tasks.sleep(30s)
     expect started_folders().size < 3
@@ -176,7 +180,7 @@ test "a launch that may have begun the command isn't tried again" {
   reason: system.FsError = each(:busy, :other)
   with_fleet([Script { steps: [:sleep(1m)] }], () => {
     process = start_command("{six} -- maintain")
-    while started_folders().is_empty() { _ = tasks.yield_now() }
+    wait_for_first_launch(process)
     Exec.spawn.answer_next(:failed(reason))
     expect process.wait_for_exit(2m) == 3
     expect process.stdout().contains("1 target: couldn't launch: the system failed, and it may")
@@ -287,5 +291,70 @@ test "a whole run matches a simple model" (plan: Plan) {
     expect result.stderr == expected.progress
     expect result.exit_code == expected.exit_code
     expect started_folders() == expected.started
+  })
+}
+
+// Rules 1 and 5, which hold however a run goes: no command starts twice, each target is listed
+// once, and one that's listed as never started really wasn't.
+fn expect_each_accounted_for(plan: Plan, report: Str) {
+  lists = lists_in(report)
+  for target in 0..plan.target_count {
+    name = model.name_of(target)
+    starts = started_folders().count(folder => folder == name)
+    expect starts <= 1
+    expect lists.sum(list => list.targets.count(each => each == name)) == 1
+    expect starts == 0
+      or not lists.any(list => list.heading.ends_with("never started") and list.targets.has(name))
+  }
+}
+
+test "a signal at any time ends the run, and every target is accounted for" (
+  plan: Plan,
+  seconds: Seconds,
+  milliseconds: u8,
+) {
+  with_plan(plan, () => {
+    process = start_command(plan.command_line())
+    wait_for_first_launch(process)
+    _ = tasks.sleep(1s * seconds + 1ms * Int(milliseconds))
+    had_reported = not process.stdout().is_empty()
+    started = started_folders().size
+    process.signal(:int)
+    exit_code = process.wait_for_exit(10s)
+    expect exit_code == 130 or (had_reported and exit_code == plan.expected().exit_code)
+
+    // One launch may already be under way when the signal comes.
+    expect started_folders().size <= started + 1
+    expect_each_accounted_for(plan, process.stdout())
+  })
+}
+
+test "every target is accounted for when launches fail and commands are killed" {
+  plan = Plan {
+    target_count: 6,
+    usual_stdout: :updated,
+    oddities: [],
+    first: 2,
+    growth: 2,
+    max_wave: none,
+    max_failures: each(:zero, :all),
+    max_unfamiliar: :zero,
+    masks_times: false,
+  }
+
+  with_plan(plan, () => {
+    result = simulate(() => run_command(plan.command_line()))
+
+    // There's no report if fanfold itself is killed, or if neither of its streams can be written.
+    if result.exit_code == 137 { return }
+    if result.exit_code == 4 and Stderr.write returned :failed(_) { return }
+
+    report = if result.exit_code == 4 { result.stderr } else { result.stdout }
+    if report.is_empty() {
+      // It was refused or stopped while the folders were being checked.
+      expect result.exit_code is 2 | 143 and started_folders().is_empty()
+    } else {
+      expect_each_accounted_for(plan, report)
+    }
   })
 }
