@@ -1,3 +1,5 @@
+import ./mask_model { Item, Shape, Symbol }
+
 fn masker_for(name: Str, real_path: Str, patterns: [Str] = []) -> Masker {
   Masker.new(
     Target { label: name, folder: "unused", name, real_path },
@@ -66,4 +68,40 @@ test "putting the name and the path back gives the original" (pieces: List<Piece
 
   shown = without_markers(masker_for("api", "/srv/api").mask(line))
   expect shown.replace(`{path}`, "/srv/api").replace(`{name}`, "api") == line
+}
+
+type Shapes = List<Shape> where it.size <= 3
+
+// A line has loose symbols, and copies of the patterns with their holes filled in.
+type Fragment = loose(Symbol) | filled(pattern: u8, filling: Symbol)
+
+// Returns the bytes that stand for these items in masked output. No two lists have the same bytes.
+fn encoded(items: [Item]) -> List<u8> {
+  var bytes = List<u8>()
+  for item in items {
+    match item {
+      :printed(0xff) => bytes.extend([0xff, 0xff])
+      :printed(byte) => bytes.push(byte)
+      :placeholder(name) => bytes.extend(concat([[0xff], "\{{name}}"]))
+    }
+  }
+
+  bytes
+}
+
+test "masking matches a simple model" (drawn: Shapes, fragments: List<Fragment>) {
+  shapes = drawn.filter(shape => not shape.written().is_empty())
+  var line = List<u8>()
+  for fragment in fragments {
+    match fragment {
+      :loose(symbol) => line.extend(symbol.bytes)
+      :filled(index, filling) => if not shapes.is_empty() {
+        line.extend(shapes[Int(index) % shapes.size].written(filling))
+      }
+    }
+  }
+
+  patterns = shapes.map(shape => system.decode_file_name(shape.written()))
+  expect masker_for("db", "/srv/db-2", patterns).mask(line)
+    == encoded(mask_model.masked(line, shapes))
 }

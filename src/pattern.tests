@@ -27,6 +27,7 @@ test "only a number ends inside a word" {
 
 test "other braces are ordinary text" {
   expect matched(`{"pid":{number},"a":{}}`, `{"pid":7,"a":{}}`) is not none
+  expect matched(`{number} {left`, "7 \{left open") == "7 \{left"
 }
 
 expect Pattern.parse("") fails Mistake.empty
