@@ -40,3 +40,31 @@ test "one target's different outputs never look alike" (a: List<Token>, b: List<
       == captured(b.map(token => token.bytes), "api", keep_bytes))
     == (a == b)
 }
+
+test "output is masked line by line, however it's split into chunks" (
+  tokens: List<Token>,
+  chunk_sizes: List<u8>,
+  keep: u8,
+) {
+  output = concat(tokens.map(token => token.bytes))
+  var chunks = List<[u8]>(), at = 0
+  for size in chunk_sizes {
+    chunk = output[at..].first_items(Int(size) % 8)
+    chunks.push(chunk)
+    at += chunk.size
+  }
+
+  chunks.push(output[at..])
+  expect captured(chunks, keep_bytes: Int(keep)) == captured([output], keep_bytes: Int(keep))
+  expect mask.without_markers(captured(chunks, keep_bytes: 1 << 20))
+    == output.replace("api", `{name}`)
+}
+
+test "a line of over 1 MiB is masked in pieces of that size, and nothing of it is lost" {
+  // The name after the gap either ends the first piece, or is cut by its end.
+  (gap, shown): (Str, Str) = each(("   ", `{name}`), ("    ", "api"))
+  count = (1 << 20) / 5 - 1
+  line = "api, ".repeat(count) + "{gap}api api\n"
+  expect mask.without_markers(captured([line], keep_bytes: 1 << 21))
+    == `{name}, `.repeat(count) + "{gap}{shown} \{name}\n"
+}
