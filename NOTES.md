@@ -32,7 +32,8 @@
   failure however it then exits. If fanfold itself gets SIGKILL, so do the commands, with no report.
 - What a command leaves running when it exits by itself isn't killed. If that still has the pipes
   after `--linger`, they're closed, and the result says "with its output left open". So a service
-  should send its output elsewhere.
+  should send its output elsewhere. They're closed sooner at `--timeout`, or 5 s after a signal, and
+  the command still keeps its own status.
 - Commands have no terminal, so they can't ask for a password.
 - A name or a pattern doesn't match inside a longer run of ASCII letters and digits, except that a
   pattern may begin or end there with `{number}`. The `m` that ends a color code isn't part of the

@@ -85,6 +85,15 @@ test "the options set the size of each wave" {
   })
 }
 
+test "a wave's commands all run at once, and the next wave waits for them" {
+  with_fleet(List.filled(6, Script { steps: [:sleep(1m)] }), () => {
+    process = start_command("--first 4 {six} -- maintain")
+    _ = tasks.sleep(50s)
+    expect started_folders().size == 4
+    expect process.wait_for_exit(80s) == 0
+  })
+}
+
 test "a slow failure is waited for, and then nothing more is launched" {
   with_fleet([ok(), Script { code: 1, steps: [:sleep(1m), :stdout("ok\n")] }], () => {
     result = run_command("{six} -- maintain")
@@ -117,6 +126,27 @@ test "outputs that differ only in a declared part are folded" {
       expect result.exit_code == 0 and result.stdout.contains(`| {name} took {number}ms`)
     },
   )
+}
+
+test "every mask applies to both streams" {
+  scripts = ["pid 7 took 9ms\n", "pid 80 took 12ms\n"].map(line => Script {
+    steps: [:stdout(line), :stderr(line)],
+  })
+
+  with_fleet(scripts, () => {
+    result = run_command(`--mask 'pid {number}' --mask '{number}ms' srv/a srv/b -- maintain`)
+    shown = `   | pid {number} took {number}ms`
+    expect result.exit_code == 0
+    expect result.stdout.contains("   stdout:\n{shown}\n   stderr:\n{shown}\n")
+  })
+}
+
+test "the report has only as much of each stream as is to be kept" {
+  with_fleet([Script { steps: [:stdout("one\ntwo\n"), :stderr("three\n")] }], () => {
+    report = run_command("--keep 4 srv/a -- maintain").stdout
+    expect report.contains("   stdout:\n   | one\n   | \{4 more bytes with SHA-256 ")
+    expect report.contains("   stderr:\n   | thre\n   | \{2 more bytes with SHA-256 ")
+  })
 }
 
 test "a command that hangs is stopped, and keeps what it printed" {

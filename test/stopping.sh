@@ -19,6 +19,12 @@ expect_line '== 1 target: exit 0, with its output left open'
 is_running svc-1/pid || fail 'a service was killed'
 kill "$(cat svc-1/pid)"
 
+# A timeout that comes while a service has the pipes ends the reading, but isn't a failure.
+expect_exit 0 --linger 10m --timeout 2s svc-1 -- sh -c 'sleep 40 & echo $! > pid'
+expect_line '== 1 target: exit 0, with its output left open'
+is_running svc-1/pid || fail 'a timeout waited for a service, or killed it'
+kill "$(cat svc-1/pid)"
+
 # Closing its pipes doesn't end a command.
 expect_exit 1 svc-1 -- sh -c 'exec >&- 2>&-; sleep 0.2; exit 7'
 expect_line '== 1 target: exit 7'
@@ -38,6 +44,23 @@ wait "$tool" || code=$?
 expect_line '   | cleaned up'
 expect_line '== 3 targets: never started'
 ! is_running svc-1/flooding || fail 'a signal left a process running'
+
+# A command that has exited keeps its own status at a signal, and a long --linger doesn't hold up
+# the report.
+"$PROGRAM" --linger 10m svc-4 -- sh -c 'sleep 40 & echo $! > service; echo $$ > pid; exit 7' \
+  > out 2> err &
+tool=$!
+for _ in $(seq 1000); do
+  if [ -s svc-4/pid ] && ! is_running svc-4/pid; then break; fi
+  sleep 0.01
+done
+kill -TERM "$tool"
+code=0
+wait "$tool" || code=$?
+[ "$code" = 143 ] || fail "exit $code after SIGTERM while lingering"
+expect_line '== 1 target: exit 7, with its output left open'
+is_running svc-4/service || fail 'a signal waited for a service, or killed it'
+kill "$(cat svc-4/service)"
 
 # A signal doesn't cut the report short. The reader takes one line, so the tool is then writing a
 # report that's too long for the pipe.
