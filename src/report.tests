@@ -112,3 +112,64 @@ test "a long list of targets is wrapped, and none is left out" {
   words = report.words().list()
   for target in 0..200 { expect words.count(word => word == "t{target}") == 1 }
 }
+
+type Change = replace(u8) | drop(u8) | insert(u8) | end_without_newline
+type Changes = List<Change> where it.size <= 4
+
+// Returns the lines of an output, with their newlines. Some repeat, as they do in a log.
+fn changed_lines(count: Int, changes: Changes) -> List<Text> {
+  var lines = List.filled_by(count, number => "{number % 7}\n")
+  for change in changes {
+    match change {
+      :replace(at) => if Int(at) % 30 < lines.size { lines[Int(at) % 30] = "- odd\n" }
+      :drop(at) => if Int(at) % 30 < lines.size { lines.remove(Int(at) % 30) }
+      :insert(at) => lines.insert(Int(at) % (lines.size + 1), "\n")
+      :end_without_newline => {}
+    }
+  }
+
+  if changes.has(:end_without_newline) { lines.push("0") }
+  lines
+}
+
+// Reads the differences as a user would, and returns the lines that they describe.
+fn apply_differences(shown: Str, most_common: [Text]) -> List<Text> {
+  rows = shown.lines().list()
+  no_newline = `   \ no newline at the end`
+  var lines = List<Text>(), passed = 0
+  for index, row in rows {
+    if index == 0 or row == no_newline { continue }
+    if row.strip_prefix("   ... ") is some(rest) {
+      count = rest.words().first()?.to_int() else panic("it says how many lines match")
+      lines.extend(most_common[passed..passed + count])
+      passed += count
+      continue
+    }
+
+    line = row[5..] + if rows.get(index + 1) == no_newline { "" } else { "\n" }
+    if not row.starts_with("   - ") { lines.push(line) }
+    if not row.starts_with("   + ") {
+      expect line == most_common[passed]
+      passed += 1
+    }
+  }
+
+  expect passed == most_common.size
+  lines
+}
+
+test "a rare output can be rebuilt from the most common one and the differences" (
+  count: u8,
+  usual_changes: Changes,
+  rare_changes: Changes,
+) {
+  usual = changed_lines(Int(count) % 30, usual_changes)
+  rare = changed_lines(Int(count) % 30, rare_changes)
+  var shown = ""
+  add_differences(edit shown, "stdout", usual.join(""), rare.join(""))
+  if rare == usual {
+    expect shown == if rare.is_empty() { "" } else { "   stdout: same as the most common\n" }
+  } else {
+    expect apply_differences(shown, usual) == rare
+  }
+}
