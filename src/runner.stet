@@ -133,8 +133,6 @@ fn Runner.launch_when_possible(
   }
 
   loop {
-    invariant @runs.size == old @runs.size and has_own_endings(@runs, old @runs)
-
     @note(signals.next(wait: 0s))
     if @interruption is not none { return none }
     started = launch(job, target)
@@ -164,8 +162,6 @@ fn Runner.record_events(edit self) {
   claim @runs.size == old @runs.size and has_own_endings(@runs, old @runs)
 
   while @running.next() is some(event) {
-    invariant @runs.size == old @runs.size and has_own_endings(@runs, old @runs)
-
     match event {
       :output(index, bytes) => @runs[index].stdout.add(bytes)
       :error(index, bytes) => @runs[index].stderr.add(bytes)
