@@ -23,6 +23,14 @@ claim before roll_out(rollout, _, _, _) {
     and any options.read() returned request { rollout.policy == request.policy }
 }
 
+// Its targets are the folders on the command line.
+claim before roll_out(_, _, targets, _) {
+  any options.read() returned request {
+    targets.size == request.folders.size
+      and every index, each in targets { identical(each.folder, request.folders[index]) }
+  }
+}
+
 table ExitCode       | code: u8 {
   all_succeeded      | 0
   some_failed        | 1
