@@ -76,6 +76,9 @@ fn roll_out(
   // It doesn't give up while a wave is on offer, except at a signal.
   claim if result is none { last Rollout.next_wave(_) returned none }
 
+  // Even a wave that a signal cut short is judged, so its targets aren't reported as never started.
+  claim Rollout.judge.calls.size == runner.run_wave.calls.size
+
   // No wave starts after a signal.
   claim before runner.run_wave(_, _, _) {
     every runner.run_wave(_, _, _) returned ended { ended.interruption is none }
