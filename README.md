@@ -69,21 +69,47 @@ protect that word with a pattern that has no holes, as in `--mask 'connected to 
 At SIGINT, SIGTERM or SIGHUP it stops the running commands, prints the report and ends by that signal.
 
 ## What's proved
-- Every target is in exactly one of the report's lists: the group for its own result if it was
-  judged, and otherwise the list never started. Turning those lists into text is only tested.
-- A group holds just the targets with equal results, so it never mixes exit statuses. Getting each
-  process's status and output into its result is only tested.
-- Processes are started only in waves. A wave starts only after each earlier one was judged with a
-  result for every target, and it begins with the first target that hasn't been judged. That a wave's
-  commands have all ended before it's judged is checked on every run.
-- Every failure is counted. After the first wave with successes, so is every success that no earlier
-  wave had. The exact count in that first wave is only tested. The next wave is offered exactly when
-  targets remain and neither count is over its limit.
-- With the default limits, a next wave is offered only while every target so far has succeeded with
-  the very same result.
-- The code that picks the exit code picks 0 only if every target ran and exited with 0.
+The proofs trust the standard library to start processes and to say how they ended. They say what
+can't go wrong in a run. That a valid command line does start a run, and that it ends, is only
+tested.
+
+- **Every target is in exactly one of the report's lists:** the group for its own result if it was
+  launched, and otherwise the list never started. The report is made from the run as it ended.
+  Turning the lists into text is only tested.
+- **Different exit statuses are never folded together.** A group holds just the targets with equal
+  results. Each result has the exit code or the signal that its own command ended with, even if the
+  command had to be stopped. The words for a status, the reasons for a failed launch, and getting a
+  command's output into its result are only tested.
+- **A wave starts only after each earlier one was judged,** with a result for every target. It
+  begins with the first target that hasn't been judged. Processes are started only in waves, and no
+  wave follows one that a signal cut short. Noticing the signal is only tested.
+- **The command starts at most once for a target,** in that target's folder. The targets are the
+  folders that were read from the command line, in order. A launch is repeated only if the system
+  refused it for a shortage, so that it didn't run. Refusing a folder that's named twice is only
+  tested.
+- **Failures and unfamiliar results are counted exactly.** Unless a signal comes, the next wave
+  starts exactly when targets remain and neither count is over its limit. With the default limits,
+  that's only while every target so far has succeeded with the very same result.
+- **Each wave has the size that `--first`, `--growth` and `--max-wave` ask for,** unless fewer
+  targets remain. Those options and the two limits are followed as they were parsed. The parsing is
+  only tested.
+- **A run that ends by itself has the exit code in the table:** 4 if the report wasn't written, and
+  otherwise 0, 1 or 3. So 0 means that every target ran and exited with 0 and, unless
+  `--max-unfamiliar` was raised, that all had the same result. Exit 2 and ending by a signal are
+  only tested.
+
+## What's checked on every run
+That all of a wave's commands have ended before it's judged, or have been given up on after SIGKILL.
+If one hadn't, fanfold would panic.
 
 ## What's only tested
-Masking, the differences, the command line, refusing a folder that's named twice, draining the pipes,
-timeouts and signals. src/main.tests runs the whole program on a simulated machine and compares it
-with a simple model. The scripts in test/ run real processes in two hundred folders.
+Besides the jobs named above:
+
+- **Masking,** and so whether two outputs count as the same. It's compared with a simple model on
+  generated patterns and lines, and streams are split into generated chunks.
+- **The differences.** On generated outputs, they must give back the rare one.
+- **Draining the pipes,** and what `--timeout`, `--linger`, `--keep` and signals do.
+
+src/main.tests runs the whole program on a simulated machine. It compares generated runs of up to 30
+targets with a simple model, and checks that every target is accounted for under signals and faults.
+The scripts in test/ run real processes in up to a thousand folders, with every exit code.
