@@ -26,6 +26,11 @@ test "a name in color is masked" {
   expect masked("[32msvc-1") == "[32msvc-1"
 }
 
+test "a name that grep has colored is masked" {
+  expect masked("\u{1b}[01;31m\u{1b}[Ksvc-1\u{1b}[m\u{1b}[K up")
+    == "\u{1b}[01;31m\u{1b}[K\{name}\u{1b}[m\u{1b}[K up"
+}
+
 test "a link's name and its folder's name are both masked" {
   expect without_markers(masker_for("api", "/srv/api-v2").mask("api api-v2")) == `{name} {name}`
 }
