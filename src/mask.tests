@@ -31,6 +31,37 @@ test "a name that grep has colored is masked" {
     == "\u{1b}[01;31m\u{1b}[K\{name}\u{1b}[m\u{1b}[K up"
 }
 
+// An escape sequence, by the grammar of ECMA-48 and ECMA-35.
+type Escape =
+  | control(Parameters, Intermediate?, Final)  // such as ESC [ 2 K, which erases the line
+  | plain(Intermediate?, PlainFinal)           // such as ESC ( B, which `tput sgr0` prints
+
+type Parameters = List<Parameter> where it.size <= 100
+type Parameter = u8 where '0' <= it <= '?'
+type Intermediate = u8 where ' ' <= it <= '/'
+type Final = u8 where '@' <= it <= '~'
+type PlainFinal = u8 where '0' <= it <= '~'
+
+fn Escape.written(self) -> Text {
+  var bytes: List<u8> = [0x1b]
+  if self is :control(parameters, _, _) { bytes.extend(concat(["[", parameters])) }
+  (intermediate, last): (Intermediate?, u8) = match self {
+    :control(_, between, byte) => (between, byte)
+    :plain(between, byte) => (between, byte)
+  }
+
+  if intermediate is some(byte) { bytes.push(byte) }
+  bytes.push(last)
+  bytes.utf8_lossy()
+}
+
+test "no escape sequence hides the name or the pattern that follows it" (escape: Escape) {
+  code = escape.written()
+  expect masked("ok{code}svc-1 {code}pid 7", patterns: [`pid {number}`])
+    == "ok{code}\{name} {code}pid \{number}"
+  expect masked("{code}mysvc-1") == "{code}mysvc-1"
+}
+
 test "a link's name and its folder's name are both masked" {
   expect without_markers(masker_for("api", "/srv/api-v2").mask("api api-v2")) == `{name} {name}`
 }
