@@ -141,3 +141,8 @@ test "masking matches a simple model" (drawn: Shapes, fragments: List<Fragment>)
   expect masker_for("db", "/srv/db-2", patterns).mask(line)
     == encoded(mask_model.masked(line, shapes))
 }
+
+test "a long number doesn't hold up a pattern that ends with a letter" {
+  line = "1".repeat(1_000_000) + "ms"
+  expect masked(line, patterns: [`{number}m`]) == line
+}
