@@ -146,3 +146,12 @@ test "a long number doesn't hold up a pattern that ends with a letter" {
   line = "1".repeat(1_000_000) + "ms"
   expect masked(line, patterns: [`{number}m`]) == line
 }
+
+// If the time grew with the square of the line's size, this would run out of steps.
+test "a long line is masked quickly, even if a match fails late from every position" {
+  hole = each("number", "hex", "word", "text")
+  filling = each("1", "1;", "1.", "a ", "-")
+  pattern = each("\{{hole}}m", "\{{hole}}!", "\{{hole}}{filling}\{text}m")
+  line = filling.repeat(300_000 / filling.size) + "1ms"
+  expect masked(line, patterns: [pattern]) == line
+}
