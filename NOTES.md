@@ -36,8 +36,9 @@
   the command still keeps its own status.
 - Commands have no terminal, so they can't ask for a password.
 - A name or a pattern doesn't match inside a longer run of ASCII letters and digits, except that a
-  pattern may begin or end there with `{number}`. The end of a terminal's escape sequence, such as a
-  color code, isn't part of the next word. If a target is a link, its folder's own name is masked too.
+  pattern may begin or end there with `{number}`. The end of a terminal's escape sequence of up to 128
+  bytes, such as a color code, isn't part of the next word.
+- If a target is a link, its folder's own name is masked too.
 - In a pattern, braces are ordinary text unless they enclose only letters, which must name a hole.
 - A hole takes at least one character, and ends where the text after it first appears. The leftmost
   match wins, then the longest, and then the earliest pattern, with names last.

@@ -2,13 +2,17 @@
 
 const escape: u8 = 0x1b
 
+// How far `is_edge` looks back. The longest real sequences, which set three 24-bit colors, take
+// about half of this. With no limit, a long line could take quadratic time.
+const max_escape_bytes = 128
+
 // Whether `at` isn't in the middle of a run of ASCII letters and digits.
 pub fn is_edge(line: [u8], at: Size) -> Bool {
   at == 0
     or at == line.size
     or not is_alphanumeric(line[at - 1])
     or not is_alphanumeric(line[at])
-    or ends_with_escape(line[..at])
+    or ends_with_escape(line[..at].last_items(max_escape_bytes))
 }
 
 fn is_alphanumeric(byte: u8) -> Bool { byte.is_letter() or byte.is_digit() }
