@@ -68,3 +68,7 @@ test "a line of over 1 MiB is masked in pieces of that size, and nothing of it i
   expect mask.without_markers(captured([line], keep_bytes: 1 << 21))
     == `{name}, `.repeat(count) + "{gap}{shown} \{name}\n"
 }
+
+test "long lines that differ only in their targets' names are alike" {
+  expect captured(["api,".repeat(600_000)], "api") == captured(["db,".repeat(600_000)], "db")
+}
