@@ -1,8 +1,16 @@
+import ./pattern { Pattern }
 import ./target { Target }
 
+fn target_named(name: Str) -> Target {
+  Target { label: name, folder: "unused", name, real_path: "/srv/{name}" }
+}
+
 fn captured(chunks: [[u8]], name: Str = "api", keep_bytes: Size = 1000) -> List<u8> {
-  folder = Target { label: name, folder: "unused", name, real_path: "/srv/{name}" }
-  var capture = Capture.new(Masker.new(folder), keep_bytes)
+  captured_with(Masker.new(target_named(name)), chunks, keep_bytes)
+}
+
+fn captured_with(masker: Masker, chunks: [[u8]], keep_bytes: Size = 1 << 30) -> List<u8> {
+  var capture = Capture.new(masker, keep_bytes)
   for chunk in chunks { capture.add(chunk) }
   capture.finish()
 }
@@ -71,4 +79,15 @@ test "a line of over 1 MiB is masked in pieces of that size, and nothing of it i
 
 test "long lines that differ only in their targets' names are alike" {
   expect captured(["api,".repeat(600_000)], "api") == captured(["db,".repeat(600_000)], "db")
+}
+
+// Wherever a long line is cut, some indent puts that cut at each place in the repeated part.
+test "what's masked doesn't depend on where in a long line it falls" {
+  masker = Masker.new(target_named("api"), [Pattern.parse(`#{number}`)])
+  part = "\u{1b}[Kapi xapi apis #1.2 "
+  shown = "\u{1b}[K\{name} xapi apis #\{number} "
+  indent = " ".repeat(each(0..part.size))
+  count = 2_200_000 / part.size
+  expect mask.without_markers(captured_with(masker, [indent, part.repeat(count)]))
+    == indent + shown.repeat(count)
 }
