@@ -42,7 +42,7 @@
 - In a pattern, braces are ordinary text unless they enclose only letters, which must name a hole.
 - A hole takes at least one character, and ends where the text after it first appears. The leftmost
   match wins, then the longest, and then the earliest pattern, with names last.
-- Masks don't span lines, and a line of over 1 MiB is masked in pieces of that size.
+- Masks don't span lines, and a match of over 1 MiB isn't masked. A line may be of any size.
 - Control characters and invalid bytes in output are shown as `\xhh`. Targets are quoted for a shell.
 - A signal that comes while the report is being made or written takes effect once it's all written.
 - If the report can't be written, it goes to standard error, unless its reader just left, as `head`

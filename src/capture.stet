@@ -4,19 +4,20 @@ import codec
 import sha256 { Sha256 }
 import ./mask { Masker }
 
-// A longer line is masked in pieces of this size.
-const max_piece_bytes = 1 << 20
+// How much of a line is held at once.
+const window_bytes = 2 * mask.max_match_bytes
 
 pub type Capture {
   masker: Masker,
   keep_bytes: Size,
-  line: List<u8> = [],  // the line that hasn't ended yet, which isn't masked
+  line: List<u8> = [],  // the latest bytes of the line that hasn't ended yet, as they were printed
+  done: Size = 0,       // how many of those have been masked, and are only there to look back at
   kept: List<u8> = [],  // the start of the masked output
   // The rest of the masked output is compared by its hash.
   rest_hash: Sha256 = Sha256.new(),
   rest_size: Int = 0,
 }
-  claim @kept.size <= @keep_bytes and @line.size <= max_piece_bytes
+  claim @kept.size <= @keep_bytes and @line.size <= window_bytes
 
 pub fn Capture.new(masker: Masker, keep_bytes: Size) -> Capture { Capture { masker, keep_bytes } }
 
@@ -27,7 +28,7 @@ pub fn Capture.add(edit self, chunk: [u8]) {
       @mask_line()
       @store("\n")
     } else {
-      if @line.size == max_piece_bytes { @mask_line() }
+      if @line.size == window_bytes { @slide_window() }
       @line.push(byte)
     }
   }
@@ -36,8 +37,20 @@ pub fn Capture.add(edit self, chunk: [u8]) {
 fn Capture.mask_line(edit self) {
   claim @line.is_empty()
 
-  @store(@masker.mask(@line))
+  @store(@masker.mask_part(@line, @done, @line.size).bytes)
   @line.clear()
+  @done = 0
+}
+
+// Makes room in a long line, by masking as much of it as no later byte can affect.
+fn Capture.slide_window(edit self) {
+  require @line.size == window_bytes
+  claim @line.size < window_bytes
+
+  masked = @masker.mask_part(@line, @done, @line.size - mask.look_ahead)
+  @store(masked.bytes)
+  @line.remove_range(0, masked.end - mask.look_behind)
+  @done = mask.look_behind
 }
 
 fn Capture.store(edit self, masked: [u8]) {

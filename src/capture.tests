@@ -68,13 +68,12 @@ test "output is masked line by line, however it's split into chunks" (
     == output.replace("api", `{name}`)
 }
 
-test "a line of over 1 MiB is masked in pieces of that size, and nothing of it is lost" {
-  // The name after the gap either ends the first piece, or is cut by its end.
-  (gap, shown): (Str, Str) = each(("   ", `{name}`), ("    ", "api"))
+test "a name at the end of a line's first MiB is masked, and nothing is lost" {
+  gap = each("   ", "    ")
   count = (1 << 20) / 5 - 1
   line = "api, ".repeat(count) + "{gap}api api\n"
   expect mask.without_markers(captured([line], keep_bytes: 1 << 21))
-    == `{name}, `.repeat(count) + "{gap}{shown} \{name}\n"
+    == `{name}, `.repeat(count) + "{gap}\{name} \{name}\n"
 }
 
 test "long lines that differ only in their targets' names are alike" {
@@ -90,4 +89,14 @@ test "what's masked doesn't depend on where in a long line it falls" {
   count = 2_200_000 / part.size
   expect mask.without_markers(captured_with(masker, [indent, part.repeat(count)]))
     == indent + shown.repeat(count)
+}
+
+test "a match of 1 MiB is masked and a longer one isn't, even at the end of what's held" {
+  masker = Masker.new(target_named("api"), [Pattern.parse(`#{number}`)])
+  longest = "#" + "1".repeat((1 << 20) - 1)
+  indent = " ".repeat((1 << 20) - each(0..5))
+  (tail, is_masked): (Str, Bool) = each((". ", true), ("1 ", false), (".1", false))
+  shown: Str = if is_masked { `#{number}` } else { longest }
+  expect mask.without_markers(captured_with(masker, [indent, longest, tail, " api\napi"]))
+    == "{indent}{shown}{tail} \{name}\n\{name}"
 }

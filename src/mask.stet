@@ -9,6 +9,14 @@ import ./words
 // printed it. So a command that prints "{name}" isn't taken for one that printed its name.
 const marker: u8 = 0xff
 
+// A longer match isn't masked, so that a line of any size can be masked in bounded memory.
+pub const max_match_bytes = 1 << 20
+
+// How many bytes before a position, and from it on, decide what's masked there. The end of a number
+// depends on the two after it, as in "1.5".
+pub const look_behind = words.max_escape_bytes
+pub const look_ahead = max_match_bytes + 2
+
 // Something that stands for the target, and the placeholder that replaces it.
 data Spelling { bytes: List<u8>, placeholder: List<u8> }
 
@@ -34,13 +42,19 @@ fn spelling(text: Str, name: Str) -> Spelling {
   Spelling { bytes: system.raw_name_bytes(text), placeholder: placeholder(name) }
 }
 
-// Returns the masked form of a line, which doesn't include its newline.
-pub fn Masker.mask(self, line: [u8]) -> List<u8> {
+// The masked form of a part of a line, and where in the line that part ends.
+pub data Masked { bytes: List<u8>, end: Size }
+
+// Masks a line from `start` up to `stop`, or on to the end of a match that spans `stop`. The line
+// doesn't include its newline.
+pub fn Masker.mask_part(self, line: [u8], start: Size, stop: Size) -> Masked {
+  require start <= stop <= line.size
+
   var searches = List<Search>()
   for pattern in @patterns { searches.push(pattern.search(line)) }
 
-  var masked = List<u8>(), at = 0
-  while at < line.size {
+  var masked = List<u8>(), at = start
+  while at < stop {
     if @longest_match(edit searches, line, at) is some(found) {
       masked.extend(found.replacement)
       at = found.end
@@ -50,14 +64,15 @@ pub fn Masker.mask(self, line: [u8]) -> List<u8> {
     }
   }
 
-  masked
+  Masked { bytes: masked, end: at }
 }
 
 // Patterns come first in a tie, so that the user can keep a word from being taken for a name.
 fn Masker.longest_match(self, edit searches: List<Search>, line: [u8], at: Size) -> Found? {
   var best: Found? = none
   for index, pattern in @patterns {
-    if searches[index].match_at(at) is some(end) and end > (best?.end else at) {
+    if searches[index].match_at(at) is some(end)
+        and (best?.end else at) < end <= at + max_match_bytes {
       best = Found { end, replacement: replacement_for(pattern) }
     }
   }

@@ -7,6 +7,8 @@ fn masker_for(name: Str, real_path: Str, patterns: [Str] = []) -> Masker {
   )
 }
 
+fn Masker.mask(self, line: [u8]) -> List<u8> { @mask_part(line, 0, line.size).bytes }
+
 fn masked(line: Str, name: Str = "svc-1", patterns: [Str] = []) -> Text {
   without_markers(masker_for(name, "/srv/{name}", patterns).mask(line)).utf8_lossy()
 }

@@ -4,7 +4,7 @@ const escape: u8 = 0x1b
 
 // How far `is_edge` looks back. The longest real sequences, which set three 24-bit colors, take
 // about half of this. With no limit, a long line could take quadratic time.
-const max_escape_bytes = 128
+pub const max_escape_bytes = 128
 
 // Whether `at` isn't in the middle of a run of ASCII letters and digits.
 pub fn is_edge(line: [u8], at: Size) -> Bool {
