@@ -33,6 +33,12 @@ expect_line '== 155 targets: never started'
 ln -s svc-001 alias
 expect_exit 2 svc-001 alias -- true
 
+# A link that's turned to such a folder during the run doesn't have the command run there again.
+mkdir blue green
+ln -s blue current
+expect_exit 1 --first 1 green current -- sh -c 'echo once >> ran; ln -sfn green ../current'
+[ "$(cat green/ran)" = once ] || fail 'the command ran twice in one folder'
+
 expect_exit 1 svc-001 -- sh -c 'kill -9 $$'
 expect_line '== 1 target: killed by SIGKILL'
 
