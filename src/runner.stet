@@ -1,6 +1,7 @@
 // Runs one wave: a child process for each target, all at once.
 import children { Children }
 import exec
+import io
 import sockets { SignalQueue }
 import tasks
 import unix { SignalKind }
@@ -125,6 +126,13 @@ fn Runner.launch_when_possible(
   // The command runs in this target's folder.
   claim before exec.start(_, options) {
     options.folder is some(folder) and identical(folder, target.folder)
+  }
+
+  // That path has just been seen to lead where it did when the folders were checked.
+  claim before exec.start(_, _) {
+    last io.real_path(path) returned found
+      and identical(path, target.folder)
+      and found == target.real_path
   }
 
   // A target is only left as never started if its command didn't run.
