@@ -21,6 +21,8 @@
 ## Other rules
 - Every folder is checked before anything runs. One that's missing, or is named twice by any spelling
   or link, is refused.
+- A target whose real path has changed by its turn, as when a link was turned elsewhere, fails
+  without being launched. A new folder at the same real path is still that target.
 - A relative program, such as `./migrate`, is looked up in each target's folder. A command that can't
   be launched is a failure of its target, and isn't in the list never started.
 - A wave that has begun runs to its end, even if its first results pass a limit.

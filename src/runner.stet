@@ -208,6 +208,13 @@ fn Run.finish(take self) -> Outcome {
 }
 
 fn launch(job: Job, target: Target) -> exec.StartResult {
+  // A link may have been changed since the run began, even to a folder that has had its turn.
+  real_path = io.real_path(target.folder) catch e {
+    return :failed(if e.reason is :missing { :not_folder } else { e.reason })
+  }
+
+  if real_path != target.real_path { return :failed(:changed) }
+
   options = exec.Start {
     output: :pipe,
     error: :pipe,
@@ -254,6 +261,7 @@ fn status_of(ending: exec.RunResult) -> Status {
     :not_runnable => :launch_failed("it isn't a program, and has no #! line")
     :failed(:missing) => :launch_failed("no such program")
     :failed(:not_folder) => :launch_failed("its folder is gone")
+    :failed(:changed) => :launch_failed("its path now leads elsewhere")
     :failed(:busy | :canceled | :other) =>
       :launch_failed("the system failed, and it may have begun")
     :failed(reason) => :launch_failed("{reason}")

@@ -38,6 +38,10 @@ mkdir blue green
 ln -s blue current
 expect_exit 1 --first 1 green current -- sh -c 'echo once >> ran; ln -sfn green ../current'
 [ "$(cat green/ran)" = once ] || fail 'the command ran twice in one folder'
+expect_group "1 target: couldn't launch: its path now leads elsewhere" current
+
+# A folder that's made afresh at the same path is still that target.
+expect_exit 0 --first 1 green blue -- sh -c '[ ! -e ran ] || { mv ../blue ../old; mkdir ../blue; }'
 
 expect_exit 1 svc-001 -- sh -c 'kill -9 $$'
 expect_line '== 1 target: killed by SIGKILL'
