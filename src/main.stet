@@ -31,6 +31,11 @@ claim before roll_out(_, _, targets, _) {
   }
 }
 
+// Every wave runs the job on the command line.
+claim before runner.run_wave(job, _, _) {
+  any options.read() returned request { identical(job, request.job) }
+}
+
 table ExitCode       | code: u8 {
   all_succeeded      | 0
   some_failed        | 1
@@ -75,6 +80,7 @@ fn roll_out(
 
   // It doesn't give up while a wave is on offer, except at a signal.
   claim if result is none { last Rollout.next_wave(_) returned none }
+  claim runner.is_received(result, none)
 
   // Even a wave that a signal cut short is judged, so its targets aren't reported as never started.
   claim Rollout.judge.calls.size == runner.run_wave.calls.size
@@ -169,6 +175,11 @@ fn refuse(message: Str) -> u8 {
 
 fn main() -> u8 {
   claim every run(_, _, _) returned exit { result == exit.code }
+
+  // Once the command line is read, either the run takes place, or a folder is refused with exit 2.
+  claim not options.read returned _
+    or run returned _
+    or (result == 2 and not target.resolve_all returned _)
 
   request = options.read() catch e { return cli.report(e) }
   targets = target.resolve_all(request.folders) catch e {

@@ -48,10 +48,21 @@ spec fn has_own_endings(runs: [Run], earlier: [Run]) -> Bool {
   }
 }
 
+// Whether an interruption is a signal that really came, unless it was there `earlier`.
+pub spec fn is_received(interruption: SignalKind?, earlier: SignalKind?) -> Bool {
+  interruption == earlier or any SignalQueue.next(_, _) returned signal { signal == interruption }
+}
+
 // Launches the targets in order, and returns once all of their commands have ended.
 pub fn run_wave(job: Job, targets: [Target], signals: SignalQueue) -> WaveResult {
   claim result.outcomes.size <= targets.size
   claim if result.interruption is none { result.outcomes.size == targets.size }
+  claim is_received(result.interruption, none)
+
+  // Every target gets the job's own command, word for word.
+  claim before exec.start(command, _) {
+    identical(command, exec.any_program(job.program, job.arguments))
+  }
 
   // The targets are taken in order, and each child is known by its target's place in the wave.
   claim before Runner.launch_when_possible(_, _, target, _) {
@@ -82,6 +93,7 @@ pub fn run_wave(job: Job, targets: [Target], signals: SignalQueue) -> WaveResult
     invariant runner.runs.size == launched and has_own_endings(runner.runs, [])
     invariant Runner.launch_when_possible.calls.size == launched
       and not Runner.launch_when_possible returned none
+    invariant is_received(runner.interruption, none)
 
     started = runner.launch_when_possible(job, target, signals) else break
     runner.add(job, target, started)
@@ -97,6 +109,7 @@ pub fn run_wave(job: Job, targets: [Target], signals: SignalQueue) -> WaveResult
 
   while not runner.running.is_empty() {
     invariant has_own_endings(runner.runs, [])
+    invariant is_received(runner.interruption, none)
 
     runner.handle_events(signals)
   }
@@ -117,6 +130,7 @@ fn Runner.launch_when_possible(
 ) -> exec.StartResult? {
   claim @runs.size == old @runs.size and has_own_endings(@runs, old @runs)
   claim if result is none { @interruption is not none }
+  claim is_received(@interruption, old @interruption)
 
   // A launch is repeated only if it's certain that the command didn't run.
   claim before exec.start(_, _) {
@@ -160,6 +174,7 @@ fn Runner.add(edit self, job: Job, target: Target, take started: exec.StartResul
 fn Runner.handle_events(edit self, signals: SignalQueue) {
   claim @runs.size == old @runs.size and has_own_endings(@runs, old @runs)
   claim if old @interruption is not none { @interruption is not none }
+  claim is_received(@interruption, old @interruption)
 
   (_, signal) = tasks.race(() => @running.wait(), () => signals.next())
   @record_events()
