@@ -5,9 +5,22 @@
   first has none. Here it's compared with its own most common success, so first targets that
   disagree among themselves halt the run.
 - **Is a result that was tolerated once familiar afterward?** Here it is, since an earlier wave had
-  it. So with a limit above 0, a rare result of wave 2 can be all of wave 5 without a halt.
+  it. So with `--max-unfamiliar 1`, two targets can print "ok" and the next 198 "wiped", and the run
+  exits with 0. The alternative is to count every target that has such a result.
 - **What is the threshold?** SPEC.md gives no number. Failures and unfamiliar results each have a
   limit, which covers the whole run so far and is 0 unless the user raises it.
+- **What if a name is also an ordinary word, or fits a hole?** Here each output is masked by itself.
+  So `db` gets its own group if every target prints "connected to db", or prints its name under
+  `--mask '{hex}'`, and that can halt a healthy run. The alternative is to fold outputs that agree
+  under any reading, which could hide a real difference.
+- **Should a service outlive its pipes?** Here one that kept the command's output gets SIGPIPE if it
+  prints after `--linger`, which usually kills it, and its target is still a success. The
+  alternatives are to count output that's left open as a failure, or to leave a reader behind.
+- **Should `--timeout` count time spent waiting for fanfold?** Here it does. One core masks a whole
+  wave's output, at tens of MB a second, so a wide wave that prints megabytes for each target can
+  time out healthy commands. The alternative is to spool the output to disk, and mask it afterward.
+- **Should a second signal give up on the report?** Here the report comes first, so while its reader
+  is stuck, SIGINT, SIGTERM and SIGHUP all wait. No command is running by then.
 
 ## Rules that must always hold
 1. Every target appears in exactly one result group, or in the list never started.
@@ -15,7 +28,8 @@
 3. A new wave starts only after the previous wave has been judged in full.
 4. Once failures or unfamiliar results pass their limit, nothing more is launched.
 5. The command never runs twice for one target.
-6. Results are folded together exactly when they differ in nothing but their masked parts.
+6. Results are folded together exactly when they're the same once their variable parts have become
+   placeholders, such as `{name}` and `{hex}`.
 7. However much a command prints, on either stream, it's never left blocked on a full pipe.
 
 ## Other rules
@@ -26,7 +40,8 @@
 - A relative program, such as `./migrate`, is looked up in each target's folder. A command that can't
   be launched is a failure of its target, and isn't in the list never started.
 - A wave that has begun runs to its end, even if its first results pass a limit.
-- If a wave needs more files than may be open, its later targets start as earlier ones end.
+- If a wave needs more files than may be open, its later targets start as earlier ones end. But
+  if the system refuses a new process, that target fails.
 - A failure counts only as a failure, and never as unfamiliar too.
 - If groups tie in size, the one that appeared first is the most common.
 - The two streams are compared separately, so the order of lines between them doesn't matter.
@@ -46,6 +61,8 @@
   match wins, then the longest, and then the earliest pattern, with names last.
 - Masks don't span lines, and a match of over 1 MiB isn't masked. A line may be of any size.
 - Control characters and invalid bytes in output are shown as `\xhh`. Targets are quoted for a shell.
+- Output that spells out `{name}` or `\x1b` is shown as it is. It looks like the placeholder or the
+  byte, but isn't folded with it.
 - A signal that comes while the report is being made or written takes effect once it's all written.
 - If the report can't be written, it goes to standard error, unless its reader just left, as `head`
   does, in a run that wasn't interrupted.

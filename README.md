@@ -56,7 +56,8 @@ earlier wave had or, in the first wave with successes, one that differs from the
 A pattern is text with holes, and only the holes are masked. They are `{number}` (digits, with any
 dots between them), `{hex}`, `{word}` (anything but spaces) and `{text}` (anything on the line). Each
 target's name and path are always masked. If a folder's name is also a word that every target prints,
-protect that word with a pattern that has no holes, as in `--mask 'connected to db'`.
+protect that word with a pattern that has no holes, as in `--mask 'connected to db'`. Give a hole
+some text too, as in `--mask 'commit {hex}'`, since `{hex}` alone also takes a name such as `db`.
 
 | Exit code | Meaning |
 |-|-|
@@ -82,11 +83,15 @@ tested.
   command's output into its result are only tested.
 - **A wave starts only after each earlier one was judged,** with a result for every target. It
   begins with the first target that hasn't been judged. Processes are started only in waves, and no
-  wave follows one that a signal cut short. Noticing the signal is only tested.
+  wave follows one that a signal cut short. Only a signal that really came does that. Noticing every
+  signal is only tested.
 - **The command starts at most once for a target,** in that target's folder. The targets are the
   folders that were read from the command line, in order. A launch is repeated only if the system
   refused it for a shortage, so that it didn't run. Refusing a folder that's named twice is only
   tested.
+- **Every target gets the command as it was parsed,** and only just after its folder was seen to
+  have the same real path as when the run began. A link could still change between that look and
+  the start.
 - **Failures and unfamiliar results are counted exactly.** Unless a signal comes, the next wave
   starts exactly when targets remain and neither count is over its limit. With the default limits,
   that's only while every target so far has succeeded with the very same result.
@@ -95,8 +100,8 @@ tested.
   only tested.
 - **A run that ends by itself has the exit code in the table:** 4 if the report wasn't written, and
   otherwise 0, 1 or 3. So 0 means that every target ran and exited with 0 and, unless
-  `--max-unfamiliar` was raised, that all had the same result. Exit 2 and ending by a signal are
-  only tested.
+  `--max-unfamiliar` was raised, that all had the same result. A refused folder gives 2. Exit 2
+  for a wrong command line, and ending by a signal, are only tested.
 
 ## What's checked on every run
 That all of a wave's commands have ended before it's judged, or have been given up on after SIGKILL.
