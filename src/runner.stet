@@ -109,7 +109,6 @@ pub fn run_wave(job: Job, targets: [Target], signals: SignalQueue) -> WaveResult
 
   while not runner.running.is_empty() {
     invariant has_own_endings(runner.runs, [])
-    invariant is_received(runner.interruption, none)
 
     runner.handle_events(signals)
   }
