@@ -28,6 +28,17 @@ fn with_fleet(scripts: [Script], scene: fn()) {
 
 fn ok() -> Script { Script { steps: [:stdout("ok\n")] } }
 
+// Returns a script for each word, which prints it.
+fn printing(words: Str) -> List<Script> {
+  words.words().map(word => Script { steps: [:stdout("{word}\n")] })
+}
+
+// Makes the folders, and runs `maintain` in them.
+fn run_in(folders: Str, options: Str) -> CommandResult {
+  for folder in folders.words() { scenarios.write_file("{folder}/x", "") }
+  run_command("{options} {folders} -- maintain")
+}
+
 // Returns the folder of each command that has been started, in order.
 fn started_folders() -> List<Text> {
   Exec.start_settings.filter_map(start => start.folder.map(folder => folder.display()))
@@ -115,6 +126,108 @@ test "an unfamiliar result in the last wave is exit 1, unless it's tolerated" {
   (limit, exit_code) = each((0, 1), (1, 0))
   with_fleet([ok(), ok(), ok(), Script {}], () => {
     expect run_command("--max-unfamiliar {limit} {six} -- maintain").exit_code == exit_code
+  })
+}
+
+test "one tolerated result doesn't let more like it through" {
+  with_fleet(printing("ok ok " + "wiped ".repeat(10)), () => {
+    result = run_in("a b c d e f g h i j k l", "--max-unfamiliar 1")
+    expect result.exit_code == 3
+    expect result.stdout == """
+      == 7 targets: exit 0
+         c d e f g h i
+         stdout:
+         | wiped
+
+      == 2 targets: exit 0
+         a b
+         stdout, compared with the most common:
+         - wiped
+         + ok
+
+      == 3 targets: never started
+         j k l
+
+      Halted after 2 waves: 9 of 12 run, 0 failed (limit 0), 7 unfamiliar (limit 1).
+
+      """
+  })
+}
+
+test "a share counts an unfamiliar result in each wave that has it" {
+  with_fleet(printing("ok ok ok skipped skipped"), () => {
+    result = run_in("a b c d e f g h", "--first 2 --max-wave 2 --max-unfamiliar 25%")
+    expect result.exit_code == 3
+    expect result.stdout == """
+      == 4 targets: exit 0
+         a b c f
+         stdout:
+         | ok
+
+      == 2 targets: exit 0
+         d e
+         stdout, compared with the most common:
+         - ok
+         + skipped
+
+      == 2 targets: never started
+         g h
+
+      Halted after 3 waves: 6 of 8 run, 0 failed (limit 0), 2 unfamiliar (limit 25%).
+
+      """
+  })
+}
+
+test "the familiar result stays the same when it's outnumbered" {
+  with_fleet(printing("ok ok " + "skipped ".repeat(7)), () => {
+    result = run_in("a b c d e f g h i j k l", "--max-unfamiliar 7")
+    expect result.exit_code == 0
+    expect result.stdout == """
+      == 7 targets: exit 0
+         c d e f g h i
+         stdout:
+         | skipped
+
+      == 5 targets: exit 0
+         a b j k l
+         stdout, compared with the most common:
+         - skipped
+         + ok
+
+      Finished after 3 waves: 12 of 12 run, 0 failed (limit 0), 7 unfamiliar (limit 7).
+
+      """
+  })
+}
+
+test "the familiar result comes from the first wave that has a success" {
+  var scripts = printing("old old new new new old")
+  scripts[0].code = 1
+  with_fleet(scripts, () => {
+    result = run_in("a b c d e f", "--first 1 --max-failures 1 --max-unfamiliar 1")
+    expect result.exit_code == 1
+    expect result.stdout == """
+      == 3 targets: exit 0
+         c d e
+         stdout:
+         | new
+
+      == 2 targets: exit 0
+         b f
+         stdout, compared with the most common:
+         - new
+         + old
+
+      == 1 target: exit 1
+         a
+         stdout, compared with the most common:
+         - new
+         + old
+
+      Finished over a limit after 3 waves: 6 of 6 run, 1 failed (limit 1), 3 unfamiliar (limit 1).
+
+      """
   })
 }
 
