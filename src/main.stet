@@ -119,6 +119,16 @@ fn exit_code_for(rollout: Rollout) -> ExitCode {
       and every outcome in outcomes { outcome.status is :exited(0) }
   }
 
+  // There's one result that every target had, apart from as many as --max-unfamiliar allows.
+  claim if result.code == 0 and outcomes.size > 0 {
+    any usual in outcomes {
+      not rollout.policy.max_unfamiliar.is_passed(
+        outcomes.count(outcome => outcome != usual),
+        rollout.target_count,
+      )
+    }
+  }
+
   // Unless it has allowed unfamiliar results, it can also rely on their all being the same.
   claim if result.code == 0 and rollout.policy.max_unfamiliar is :count(0) | :percent(0) {
     every outcome in outcomes { outcome == outcomes[0] }

@@ -114,11 +114,13 @@ pub data Expected {
 pub fn Plan.expected(self) -> Expected {
   results = List.filled_by(@target_count, target => @result_of(target))
   var run = 0, waves = 0, wanted: Int = @first, failures = 0, unfamiliar = 0, is_within = true
-  var progress = "", totals = ""
+  var progress = "", totals = "", familiar: Result? = none
   while run < results.size and is_within {
     wave = results[run..].first_items(min(wanted, @max_wave else wanted))
     failures += wave.count(result => result.heading != "exit 0")
-    unfamiliar += unfamiliar_in(wave, results[..run])
+    successes = wave.filter(result => result.heading == "exit 0")
+    if familiar is none { familiar = most_common(successes) }
+    unfamiliar += successes.count(result => result != familiar)
     run += wave.size
     waves += 1
     wanted = wave.size * @growth
@@ -147,13 +149,10 @@ pub fn Plan.expected(self) -> Expected {
   }
 }
 
-fn unfamiliar_in(wave: [Result], earlier: [Result]) -> Int {
-  successes = wave.filter(result => result.heading == "exit 0")
-  if earlier.any(result => result.heading == "exit 0") {
-    return successes.count(result => not earlier.has(result))
-  }
-
-  successes.size - (successes.map(a => successes.count(b => a == b)).max() else 0)
+// Of several that tie, this is the earliest.
+fn most_common(results: [Result]) -> Result? {
+  counts = results.map(a => results.count(b => a == b))
+  copy results[try counts.find(try counts.max())]
 }
 
 // Larger groups come first, and of two that tie, the one that appeared first.
