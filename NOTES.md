@@ -4,9 +4,6 @@
 - **What can the first wave disagree with?** SPEC.md compares a wave with the earlier ones, and the
   first has none. Here it's compared with its own most common success, so first targets that
   disagree among themselves halt the run.
-- **Is a result that was tolerated once familiar afterward?** Here it is, since an earlier wave had
-  it. So with `--max-unfamiliar 1`, two targets can print "ok" and the next 198 "wiped", and the run
-  exits with 0. The alternative is to count every target that has such a result.
 - **What is the threshold?** SPEC.md gives no number. Failures and unfamiliar results each have a
   limit, which covers the whole run so far and is 0 unless the user raises it.
 - **What if a name is also an ordinary word, or fits a hole?** Here each output is masked by itself.
@@ -31,6 +28,8 @@
 6. Results are folded together exactly when they're the same once their variable parts have become
    placeholders, such as `{name}` and `{hex}`.
 7. However much a command prints, on either stream, it's never left blocked on a full pipe.
+8. If a run exits with 0, the targets whose result differs from the familiar one are within
+   `--max-unfamiliar`.
 
 ## Other rules
 - Every folder is checked before anything runs. One that's missing, or is named twice by any spelling
@@ -43,7 +42,8 @@
 - If a wave needs more files than may be open, its later targets start as earlier ones end. But
   if the system refuses a new process, that target fails.
 - A failure counts only as a failure, and never as unfamiliar too.
-- If groups tie in size, the one that appeared first is the most common.
+- The report's groups go largest first, and are compared with the largest even if it isn't the
+  familiar result. If groups tie in size, the one that appeared first is the most common.
 - The two streams are compared separately, so the order of lines between them doesn't matter.
 - A command that's stopped gets SIGTERM, and SIGKILL 5 s later, along with all that it started. It's a
   failure however it then exits. If fanfold itself gets SIGKILL, so do the commands, with no report.

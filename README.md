@@ -38,8 +38,11 @@ Progress goes to standard error, and this report to standard output:
 
 The command runs in each folder with no shell and no input. FANFOLD_NAME has the folder's name, and
 FANFOLD_PATH its real path. A *result* is how the command ended, with its masked standard output and
-standard error. A *failure* is any ending but exit 0. An *unfamiliar* result is a success that no
-earlier wave had or, in the first wave with successes, one that differs from the most common of them.
+standard error. A *failure* is any ending but exit 0.
+
+A run has one *familiar* result: the most common success of the first wave that has any, or the
+earliest of those that tie. It stays the same even if another comes to outnumber it. Every target
+with any other success counts as *unfamiliar*.
 
 | Option | Default | Meaning |
 |-|-|-|

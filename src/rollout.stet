@@ -16,21 +16,21 @@ pub type Rollout {
   pub readonly waves_judged: Size = 0,
   pub readonly last_wave_size: Size = 0,
   pub readonly failures: Size = 0,
+  // The one result that the successes are compared with, from the first wave that has any.
+  pub readonly familiar: Outcome? = none,
   pub readonly unfamiliar: Size = 0,
 }
   claim @last_wave_size <= @groups.target_count <= @target_count
   claim @failures == @groups.outcomes.count(outcome => outcome.status is not :exited(0))
 
-  // Two successes can't differ without that being counted.
-  claim if @unfamiliar == 0 { successes_agree(@groups.outcomes) }
+  // Every other success counts once. A failure has its own limit, so it isn't counted here too.
+  claim @unfamiliar
+    == @groups.outcomes.count(outcome => outcome.status is :exited(0) and outcome != @familiar)
 
-pub spec fn successes_agree(outcomes: [Outcome]) -> Bool {
-  every a in outcomes {
-    every b in outcomes {
-      if a.status is :exited(0) and b.status is :exited(0) { a == b }
-    }
+  claim match @familiar {
+    some(usual) => usual.status is :exited(0) and @groups.outcomes.has(usual)
+    none => every outcome in @groups.outcomes { outcome.status is not :exited(0) }
   }
-}
 
 pub fn Rollout.new(policy: Policy, target_count: Size) -> Rollout {
   claim result.policy == policy and result.target_count == target_count
@@ -92,55 +92,34 @@ pub fn Rollout.judge(edit self, wave: [Outcome]) {
   claim @groups.outcomes == old @groups.outcomes + wave
   claim @policy == old @policy and @target_count == old @target_count
   claim @last_wave_size == wave.size
-  claim @unfamiliar == old @unfamiliar + count_unfamiliar(old @groups, wave)
 
-  @unfamiliar += count_unfamiliar(@groups, wave)
+  // The first wave that has a success settles the familiar result for good.
+  claim if old @familiar is not none { @familiar == old @familiar }
+  claim if old @familiar is none and @familiar is some(usual) {
+    is_most_common_success(usual, wave)
+  }
+
+  if @familiar is none { @familiar = most_common_success(wave) }
+  @unfamiliar += wave.count(outcome => outcome.is_success() and outcome != @familiar)
   @failures += wave.count(outcome => not outcome.is_success())
   @groups.add_all(wave)
   @waves_judged += 1
   @last_wave_size = wave.size
 }
 
-// Counts the successes that no earlier wave had. A failure has its own limit, so it isn't counted
-// here too. While there's no earlier success to compare with, the wave's most common one stands in.
-pub fn count_unfamiliar(earlier: Groups, wave: [Outcome]) -> Size {
-  claim if earlier.outcomes.any(outcome => outcome.status is :exited(0)) {
-    result
-      == wave.count(outcome => outcome.status is :exited(0) and not earlier.outcomes.has(outcome))
-  }
-
-  claim if not earlier.outcomes.any(outcome => outcome.status is :exited(0)) {
-    if wave.any(outcome => outcome.status is :exited(0)) {
-      any usual in wave {
-        is_most_common_success(usual, wave)
-          and result == wave.count(outcome => outcome.status is :exited(0) and outcome != usual)
-      }
-    } else {
-      result == 0
-    }
-  }
-
-  claim if result == 0 and successes_agree(earlier.outcomes) {
-    successes_agree(earlier.outcomes + wave)
-  }
-
-  if earlier.members.any((outcome, _) => outcome.is_success()) {
-    return wave.count(outcome => outcome.is_success() and not earlier.members.has(outcome))
-  }
-
-  usual = most_common_success(wave) else return 0
-  wave.count(outcome => outcome.is_success() and outcome != usual)
-}
-
+// Of successes that tie, only the earliest counts as the most common.
 pub spec fn is_most_common_success(usual: Outcome, wave: [Outcome]) -> Bool {
-  usual.status is :exited(0) and every other in wave {
-    if other.status is :exited(0) { wave.count_of(other) <= wave.count_of(usual) }
+  usual.status is :exited(0) and wave.has(usual) and every at, other in wave {
+    if other.status is :exited(0) {
+      wave.count_of(other) < wave.count_of(usual)
+        or (wave.count_of(other) == wave.count_of(usual) and wave[..at + 1].has(usual))
+    }
   }
 }
 
 fn most_common_success(wave: [Outcome]) -> Outcome? {
   claim (result is none) == every outcome in wave { not outcome.is_success() }
-  claim if result is some(usual) { wave.has(usual) and is_most_common_success(usual, wave) }
+  claim if result is some(usual) { is_most_common_success(usual, wave) }
 
   var counts = Map<Outcome, Int>()
   for at, outcome in wave {

@@ -48,8 +48,12 @@ test "the first successes aren't unfamiliar after a wave of tolerated failures" 
   expect tally("XXaaaaaaa", max_failures: :count(2)) == (9, 2, 0)
 }
 
-test "a tolerated result is familiar from the next wave on" {
-  expect tally("aabaaabbb", max_unfamiliar: :count(1)) == (9, 0, 1)
+test "a tolerated result still counts when it comes again" {
+  expect tally("aabaaabbb", max_unfamiliar: :count(1)) == (9, 0, 4)
+}
+
+test "of successes that tie, the earliest is the familiar one" {
+  expect run(Policy { first_wave: 8 }, each("XXXcbaab", "baba", "bac")).familiar == outcome_of('b')
 }
 
 test "the limits cover the whole run, and not each wave" {
