@@ -18,6 +18,11 @@ expect_line() {
   grep -qxF -- "$1" out || fail "expected the line '$1' in: $(head -c 4000 out)"
 }
 
+# Checks that the whole report is what's on standard input.
+expect_report() {
+  diff - out || fail 'the report is not as expected'
+}
+
 # Makes the folders svc-1 to svc-N, with their numbers padded to one width.
 make_fleet() {
   mkdir $(seq -w 1 "$1" | sed 's/^/svc-/')
