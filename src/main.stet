@@ -119,6 +119,11 @@ fn exit_code_for(rollout: Rollout) -> ExitCode {
       and every outcome in outcomes { outcome.status is :exited(0) }
   }
 
+  // Nor was any service left to die on a closed pipe.
+  claim if result.code == 0 {
+    every outcome in outcomes { not outcome.is_left_open }
+  }
+
   // There's one result that every target had, apart from as many as --max-unfamiliar allows.
   claim if result.code == 0 and outcomes.size > 0 {
     any usual in outcomes {

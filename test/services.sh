@@ -47,3 +47,20 @@ chmod +x a/server
 mkfifo a/go
 expect_exit 0 a -- sh -c './server >> server.log 2>&1 &'
 timeout 10 sh -c 'echo > a/go; until [ -e a/alive ]; do sleep 0.01; done' || fail 'a service died'
+
+# Whichever pipe a service keeps, under whatever number, and however the command ends, it's a failure.
+# The folder b runs beside it and starts no service.
+for redirect in '' '> log' '2> log' '>&2' '2>&1' '>&-' '2>&-' '3>&1 > log 2>&1' '3>&2 > log 2>&1'; do
+  for ending in 'exit 0:exit 0' 'exit 7:exit 7' 'kill -USR1 $$:killed by SIGUSR1'; do
+    expect_exit 1 --linger 50ms a b -- sh -c \
+      "[ \$FANFOLD_NAME = a ] || exit 0; sleep 3 $redirect & ${ending%:*}"
+    expect_group "1 target: ${ending#*:}, with its output left open" a
+    expect_group '1 target: exit 0' b
+    grep -qF '1 failed (limit 0), 0 unfamiliar' out || fail "miscounted: $(cat out)"
+  done
+done
+
+# Output that's merely still in the pipes when a command exits wasn't left open.
+make_fleet 100
+expect_exit 0 --first 100 --linger 0s svc-* -- sh -c 'seq 30000; exec seq 30000 >&2'
+expect_line '== 100 targets: exit 0'
