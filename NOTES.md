@@ -10,9 +10,6 @@
   So `db` gets its own group if every target prints "connected to db", or prints its name under
   `--mask '{hex}'`, and that can halt a healthy run. The alternative is to fold outputs that agree
   under any reading, which could hide a real difference.
-- **Should a service outlive its pipes?** Here one that kept the command's output gets SIGPIPE if it
-  prints after `--linger`, which usually kills it, and its target is still a success. The
-  alternatives are to count output that's left open as a failure, or to leave a reader behind.
 - **Should `--timeout` count time spent waiting for fanfold?** Here it does. One core masks a whole
   wave's output, at tens of MB a second, so a wide wave that prints megabytes for each target can
   time out healthy commands. The alternative is to spool the output to disk, and mask it afterward.
@@ -30,6 +27,7 @@
 7. However much a command prints, on either stream, it's never left blocked on a full pipe.
 8. If a run exits with 0, the targets whose result differs from the familiar one are within
    `--max-unfamiliar`.
+9. A run in which any target's output was left open, on either stream, never exits with 0.
 
 ## Other rules
 - Every folder is checked before anything runs. One that's missing, or is named twice by any spelling
@@ -41,16 +39,15 @@
 - A wave that has begun runs to its end, even if its first results pass a limit.
 - If a wave needs more files than may be open, its later targets start as earlier ones end. But
   if the system refuses a new process, that target fails.
-- A failure counts only as a failure, and never as unfamiliar too.
+- A failure counts only as a failure, and is never familiar or unfamiliar.
 - The report's groups go largest first, and are compared with the largest even if it isn't the
   familiar result. If groups tie in size, the one that appeared first is the most common.
 - The two streams are compared separately, so the order of lines between them doesn't matter.
 - A command that's stopped gets SIGTERM, and SIGKILL 5 s later, along with all that it started. It's a
   failure however it then exits. If fanfold itself gets SIGKILL, so do the commands, with no report.
-- What a command leaves running when it exits by itself isn't killed. If that still has the pipes
-  after `--linger`, they're closed, and the result says "with its output left open". So a service
-  should send its output elsewhere. They're closed sooner at `--timeout`, or 5 s after a signal, and
-  the command still keeps its own status.
+- What a command leaves running when it exits by itself isn't killed. If that still has a pipe, the
+  reading ends at `--linger`, at `--timeout` or 5 s after a signal. The command keeps its own status,
+  but its output was left open, so it's a failure.
 - Commands have no terminal, so they can't ask for a password.
 - A name or a pattern doesn't match inside a longer run of ASCII letters and digits, except that a
   pattern may begin or end there with `{number}`. The end of a terminal's escape sequence of up to 128

@@ -38,7 +38,7 @@ Progress goes to standard error, and this report to standard output:
 
 The command runs in each folder with no shell and no input. FANFOLD_NAME has the folder's name, and
 FANFOLD_PATH its real path. A *result* is how the command ended, with its masked standard output and
-standard error. A *failure* is any ending but exit 0.
+standard error. A *failure* is any ending but exit 0, or any result "with its output left open".
 
 A run has one *familiar* result: the most common success of the first wave that has any, or the
 earliest of those that tie. It stays the same even if another comes to outnumber it. Every target
@@ -71,6 +71,15 @@ some text too, as in `--mask 'commit {hex}'`, since `{hex}` alone also takes a n
 | 4 | The report couldn't be written to standard output |
 
 At SIGINT, SIGTERM or SIGHUP it stops the running commands, prints the report and ends by that signal.
+
+## Starting a service
+Send both of its streams elsewhere. The target then succeeds, and the service keeps running:
+
+    fanfold svc-* -- sh -c './server >> server.log 2>&1 &'
+
+If a service still has the command's standard output or standard error after `--linger`, fanfold
+closes them, and the service usually dies of SIGPIPE when it next prints. The result then says "with
+its output left open", and is a failure whatever the command's exit code.
 
 ## What's proved
 The proofs trust the standard library to start processes and to say how they ended. They say what

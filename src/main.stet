@@ -106,7 +106,7 @@ fn exit_code_for(rollout: Rollout) -> ExitCode {
   claim result.code
     == if outcomes.size < rollout.target_count {
       3
-    } else if outcomes.any(outcome => outcome.status is not :exited(0))
+    } else if outcomes.any(outcome => outcome.is_failure())
         or rollout.policy.max_unfamiliar.is_passed(rollout.unfamiliar, rollout.target_count) {
           1
         } else {

@@ -18,8 +18,12 @@ pub data Outcome {
   status: Status,
   stdout: List<u8> = [],
   stderr: List<u8> = [],
-  // Something that the command left running still had its pipes when the reading ended.
+  // Something that the command left running still had one of its pipes when the reading ended.
   is_left_open: Bool = false,
 }
 
-pub fn Outcome.is_success(self) -> Bool { @status is :exited(0) }
+// Whatever still had the pipes gets SIGPIPE when it next prints, which usually kills it.
+pub fn Outcome.is_success(self) -> Bool { @status is :exited(0) and not @is_left_open }
+
+// What claims mean by a failure. They don't use `is_success`, so that a slip there breaks them.
+pub spec fn Outcome.is_failure(self) -> Bool { @status is not :exited(0) or @is_left_open }

@@ -21,15 +21,15 @@ pub type Rollout {
   pub readonly unfamiliar: Size = 0,
 }
   claim @last_wave_size <= @groups.target_count <= @target_count
-  claim @failures == @groups.outcomes.count(outcome => outcome.status is not :exited(0))
+  claim @failures == @groups.outcomes.count(outcome => outcome.is_failure())
 
   // Every other success counts once. A failure has its own limit, so it isn't counted here too.
   claim @unfamiliar
-    == @groups.outcomes.count(outcome => outcome.status is :exited(0) and outcome != @familiar)
+    == @groups.outcomes.count(outcome => not outcome.is_failure() and outcome != @familiar)
 
   claim match @familiar {
-    some(usual) => usual.status is :exited(0) and @groups.outcomes.has(usual)
-    none => every outcome in @groups.outcomes { outcome.status is not :exited(0) }
+    some(usual) => not usual.is_failure() and @groups.outcomes.has(usual)
+    none => every outcome in @groups.outcomes { outcome.is_failure() }
   }
 
 pub fn Rollout.new(policy: Policy, target_count: Size) -> Rollout {
@@ -109,8 +109,8 @@ pub fn Rollout.judge(edit self, wave: [Outcome]) {
 
 // Of successes that tie, only the earliest counts as the most common.
 pub spec fn is_most_common_success(usual: Outcome, wave: [Outcome]) -> Bool {
-  usual.status is :exited(0) and wave.has(usual) and every at, other in wave {
-    if other.status is :exited(0) {
+  not usual.is_failure() and wave.has(usual) and every at, other in wave {
+    if not other.is_failure() {
       wave.count_of(other) < wave.count_of(usual)
         or (wave.count_of(other) == wave.count_of(usual) and wave[..at + 1].has(usual))
     }
@@ -137,7 +137,7 @@ pub proof fn strict_run_only_widens_on_agreement(rollout: Rollout) {
   require rollout.policy.max_failures == :count(0), rollout.policy.max_unfamiliar == :count(0)
   claim if rollout.next_wave() is not none {
     every outcome in rollout.groups.outcomes {
-      outcome.status is :exited(0) and outcome == rollout.groups.outcomes[0]
+      not outcome.is_failure() and outcome == rollout.groups.outcomes[0]
     }
   }
 }

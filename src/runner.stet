@@ -9,6 +9,7 @@ import ./capture { Capture }
 import ./mask { Masker }
 import ./outcome { Outcome, Status, Stopped }
 import ./pattern { Pattern }
+import ./pipes { ErrorPipes }
 import ./target { Target }
 
 pub data Job {
@@ -33,8 +34,13 @@ data Run { ending: exec.RunResult? = none, stdout: Capture, stderr: Capture }
 // If a signal cut the wave short, `outcomes` covers only the targets that had been launched.
 pub data WaveResult { outcomes: List<Outcome>, interruption: SignalKind? }
 
-// `running` and `runs` are both indexed by a target's place in the wave.
-type Runner { running: Children<Int>, runs: List<Run> = [], interruption: SignalKind? = none }
+// Each part knows a target by its place in the wave.
+type Runner {
+  running: Children<Int>,
+  error_pipes: ErrorPipes = ErrorPipes.new(),
+  runs: List<Run> = [],
+  interruption: SignalKind? = none,
+}
 
 // Whether each ending in `runs` was either there `earlier`, or has since come from that very child.
 spec fn has_own_endings(runs: [Run], earlier: [Run]) -> Bool {
@@ -101,7 +107,7 @@ pub fn run_wave(job: Job, targets: [Target], signals: SignalQueue) -> WaveResult
     // A wide wave takes seconds to launch, and its first commands mustn't wait that long on a full
     // pipe while their timeouts run.
     if Clock.monotonic() - last_poll >= poll_interval {
-      tasks.limit_waits(0s, () => runner.running.wait())
+      tasks.limit_waits(0s, () => runner.read_pipes())
       runner.record_events()
       last_poll = Clock.monotonic()
     }
@@ -113,9 +119,9 @@ pub fn run_wave(job: Job, targets: [Target], signals: SignalQueue) -> WaveResult
     runner.handle_events(signals)
   }
 
-  Runner { runs, interruption, .. } = take runner
+  Runner { runs, error_pipes, interruption, .. } = take runner
   var outcomes = List<Outcome>()
-  for run in take runs { outcomes.push(run.finish()) }
+  for index, run in take runs { outcomes.push(run.finish(error_pipes.is_unfinished(index))) }
   WaveResult { outcomes, interruption }
 }
 
@@ -163,6 +169,7 @@ fn Runner.launch_when_possible(
 }
 
 fn Runner.add(edit self, job: Job, target: Target, take started: exec.StartResult) {
+  if started is :started(child) { @error_pipes.watch(@runs.size, child) }
   stop = exec.StopOptions { grace, read_after: job.linger }
   if not @running.add(@runs.size, started, job.timeout, stop) { panic("each index is added once") }
   capture = Capture.new(Masker.new(target, job.masks), job.keep_bytes)
@@ -175,9 +182,14 @@ fn Runner.handle_events(edit self, signals: SignalQueue) {
   claim if old @interruption is not none { @interruption is not none }
   claim is_received(@interruption, old @interruption)
 
-  (_, signal) = tasks.race(() => @running.wait(), () => signals.next())
+  (_, signal) = tasks.race(() => @read_pipes(), () => signals.next())
   @record_events()
   @note(signal)
+}
+
+// Waits until there's output or an exit to record.
+fn Runner.read_pipes(edit self) {
+  with Net = edit @error_pipes { @running.wait() }
 }
 
 fn Runner.record_events(edit self) {
@@ -208,7 +220,7 @@ fn Runner.note(edit self, signal: SignalKind?) {
   }
 }
 
-fn Run.finish(take self) -> Outcome {
+fn Run.finish(take self, is_stderr_unfinished: Bool) -> Outcome {
   claim @ending is some(ending) and is_true_to(result.status, ending)
 
   Run { ending, stdout, stderr } = take self
@@ -217,7 +229,8 @@ fn Run.finish(take self) -> Outcome {
     status: status_of(ended),
     stdout: stdout.finish(),
     stderr: stderr.finish(),
-    is_left_open: ended.status is :exited(_) | :killed(_) and not ended.complete,
+    is_left_open: ended.status is :exited(_) | :killed(_)
+      and (not ended.complete or is_stderr_unfinished),
   }
 }
 

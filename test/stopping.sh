@@ -14,13 +14,13 @@ expect_exit 0 --linger 30s svc-1 -- sh -c '(sleep 0.2; echo late) &'
 expect_line '   | late'
 
 # A service that a command starts is left running, and doesn't hold up the wave even with its pipes.
-expect_exit 0 --linger 100ms svc-1 -- sh -c 'sleep 60 & echo $! > pid'
+expect_exit 1 --linger 100ms svc-1 -- sh -c 'sleep 60 & echo $! > pid'
 expect_line '== 1 target: exit 0, with its output left open'
 is_running svc-1/pid || fail 'a service was killed'
 kill "$(cat svc-1/pid)"
 
-# A timeout that comes while a service has the pipes ends the reading, but isn't a failure.
-expect_exit 0 --linger 10m --timeout 2s svc-1 -- sh -c 'sleep 40 & echo $! > pid'
+# A timeout that comes while a service has the pipes ends the reading, and leaves the status as it was.
+expect_exit 1 --linger 10m --timeout 2s svc-1 -- sh -c 'sleep 40 & echo $! > pid'
 expect_line '== 1 target: exit 0, with its output left open'
 is_running svc-1/pid || fail 'a timeout waited for a service, or killed it'
 kill "$(cat svc-1/pid)"
