@@ -1,5 +1,7 @@
 // These tests run the real main on a simulated machine. The scripts in test/ use real processes.
 import exec { Script }
+import net
+import sim
 import tasks
 import server/scenarios { CommandResult, HostProcess, run_command, start_command }
 import ./model { Listed, Plan, Seconds }
@@ -498,6 +500,55 @@ test "every target is accounted for when launches fail and commands are killed" 
       expect result.exit_code is 2 | 143 and started_folders().is_empty()
     } else {
       expect_each_accounted_for(plan, report)
+    }
+  })
+}
+
+// Output takes no time on the simulated machine. With this, each byte keeps fanfold busy for 1 s.
+type SlowPipes {}
+
+SlowPipes is Net {
+  fn read_some(self, pipe: net.Conn, edit into: List<u8>, max_bytes: Int) -> Net.read_some {
+    answer = Net.read_some(pipe, edit into, max_bytes)
+    if answer is :ok(size) { Sim.block_core(size * 1000) }
+    answer
+  }
+
+  forward listen, listen_as, accept, connect, connect_public, read, peek, peer_key, is_open
+  forward write, write_pieces, write_counted, write_some, bytes_written, unacked_bytes
+  forward wait_for_any, wait_for_close, cancel_on_close, cancel_holder, keep_open, attach_to_task
+  forward shutdown, close, reset_on_close
+}
+
+fn slow_main() -> u8 {
+  with Net = SlowPipes {} { main() }
+}
+
+// A command that prints at its start, and would exit just before or just after its time is up.
+data Talker { stdout_bytes: FewBytes, stderr_bytes: FewBytes, is_late: Bool }
+type FewBytes = Int where 0 <= it <= 20
+type Talkers = List<Talker> where 1 <= it.size <= 8
+
+test "a command has its timeout, plus the time spent on the others' output" (talkers: Talkers) {
+  scenarios.run(slow_main, autostart: false, () => {
+    all_bytes = talkers.sum(talker => talker.stdout_bytes + talker.stderr_bytes)
+    for talker in talkers {
+      allowed = 1m + 1s * (all_bytes - talker.stdout_bytes - talker.stderr_bytes)
+      Exec.register_once("maintain", Script {
+        steps: [
+          :sleep(1s),
+          :stdout("x".repeat(talker.stdout_bytes)),
+          :stderr("x".repeat(talker.stderr_bytes)),
+          :sleep(allowed - 1s + if talker.is_late { 500ms } else { -500ms }),
+        ],
+      })
+    }
+
+    names = List.filled_by(talkers.size, target => model.name_of(target))
+    lists = lists_in(run_in(names.join(" "), "--first 8 --timeout 1m").stdout)
+    for target, talker in talkers {
+      ending = if talker.is_late { ": timed out, then killed by SIGTERM" } else { ": exit 0" }
+      expect lists.any(list => list.targets.has(names[target]) and list.heading.ends_with(ending))
     }
   })
 }

@@ -40,3 +40,10 @@ expect_report << END
 
 Finished over a limit after 1 wave: 48 of 48 run, 1 failed (limit 0), 0 unfamiliar (limit 0).
 END
+
+# A command's own output does count, on either stream. Each of these has 1 s of fanfold's time.
+began=$(date +%s%3N)
+expect_exit 1 --timeout 1s --keep 4 s01 s02 -- sh -c '[ $FANFOLD_NAME = s01 ] || exec >&2; exec yes'
+took=$(($(date +%s%3N) - began))
+[ "$(grep -cxF '== 1 target: timed out, then killed by SIGTERM' out)" = 2 ] || fail "$(cat out)"
+[ "$took" -ge 1500 ] && [ "$took" -le 10000 ] || fail "endless output was stopped after $took ms"
