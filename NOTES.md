@@ -10,9 +10,6 @@
   So `db` gets its own group if every target prints "connected to db", or prints its name under
   `--mask '{hex}'`, and that can halt a healthy run. The alternative is to fold outputs that agree
   under any reading, which could hide a real difference.
-- **Should `--timeout` count time spent waiting for fanfold?** Here it does. One core masks a whole
-  wave's output, at tens of MB a second, so a wide wave that prints megabytes for each target can
-  time out healthy commands. The alternative is to spool the output to disk, and mask it afterward.
 - **Should a second signal give up on the report?** Here the report comes first, so while its reader
   is stuck, SIGINT, SIGTERM and SIGHUP all wait. No command is running by then.
 
@@ -28,6 +25,7 @@
 8. If a run exits with 0, the targets whose result differs from the familiar one are within
    `--max-unfamiliar`.
 9. A run in which any target's output was left open, on either stream, never exits with 0.
+10. No command times out because fanfold was busy with other targets' output.
 
 ## Other rules
 - Every folder is checked before anything runs. One that's missing, or is named twice by any spelling
@@ -48,6 +46,9 @@
 - What a command leaves running when it exits by itself isn't killed. If that still has a pipe, the
   reading ends at `--linger`, at `--timeout` or 5 s after a signal. The command keeps its own status,
   but its output was left open, so it's a failure.
+- Unlike `--timeout`, `--linger` and the 5 s before SIGKILL count all time, even what's spent on other
+  targets' output. So a background process that prints megabytes in a wide wave needs a longer
+  `--linger`.
 - Commands have no terminal, so they can't ask for a password.
 - A name or a pattern doesn't match inside a longer run of ASCII letters and digits, except that a
   pattern may begin or end there with `{number}`. The end of a terminal's escape sequence of up to 128

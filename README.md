@@ -52,7 +52,7 @@ with any other success counts as *unfamiliar*.
 | `--max-failures LIMIT` | 0 | Halt once there are more failures than this: `3`, or `10%` of the targets run so far |
 | `--max-unfamiliar LIMIT` | 0 | The same, for unfamiliar results |
 | `--mask PATTERN` | | A variable part of the output. It can be repeated |
-| `--timeout TIME` | none | Stop a command that runs for longer, as in `90s` |
+| `--timeout TIME` | none | Stop a command that runs for longer, as in `90s`, not counting time spent on other targets' output |
 | `--linger TIME` | 2s | How long to keep reading after a command exits, if something it started still has its pipes |
 | `--keep BYTES` | 1048576 | How much of each stream to keep for the report. The rest is still masked, and is compared by its hash |
 
@@ -71,6 +71,15 @@ some text too, as in `--mask 'commit {hex}'`, since `{hex}` alone also takes a n
 | 4 | The report couldn't be written to standard output |
 
 At SIGINT, SIGTERM or SIGHUP it stops the running commands, prints the report and ends by that signal.
+
+## Timeouts
+One core reads and masks a whole wave's output, so a command may wait on its pipe. Time that fanfold
+spends on other targets' output doesn't count toward its `--timeout`. All other time since its launch
+does, including time spent on its own output.
+
+So a command that hangs, or prints without end, is never stopped early, and is stopped late only by
+about the time spent on the others' output. If N commands of a wave all print without end, that
+comes to about N times the timeout, which `--max-wave` can limit. A signal doesn't wait for that.
 
 ## Starting a service
 Send both of its streams elsewhere. The target then succeeds, and the service keeps running:

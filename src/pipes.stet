@@ -1,26 +1,44 @@
-// Notices whether each command's standard error was read to its end. std/children only says that of
-// standard output, but a service that keeps either pipe dies when it next prints there.
+// Watches std/children read a wave's pipes, for two things that it doesn't report: whose output the
+// time goes on, and whether standard error was read to its end.
 import exec
 import net
+import ./stopwatch { Stopwatch }
 
-// It stands in for Net while the pipes are read. Commands are known by their place in the wave.
-pub type ErrorPipes { places: Map<net.ConnKey, Int> = Map(), unfinished: Set<Int> = Set() }
+// Commands are known by their place in the wave.
+data Source { place: Int, stream: exec.Stream }
 
-pub fn ErrorPipes.new() -> ErrorPipes { ErrorPipes {} }
-
-pub fn ErrorPipes.watch(edit self, place: Int, child: exec.Child) {
-  pipe = Exec.stream(child, :error) else panic("every command's standard error is a pipe")
-  @places[pipe.key()] = place
-  @unfinished.add(place)
+// It stands in for Net while the pipes are read.
+pub type Pipes {
+  sources: Map<net.ConnKey, Source> = Map(),
+  unfinished_stderr: Set<Int> = Set(),
+  // A read that finds output begins its command's turn. Whoever handles the output has to end it.
+  pub stopwatch: Stopwatch = Stopwatch.new(),
 }
 
-pub fn ErrorPipes.is_unfinished(self, place: Int) -> Bool { @unfinished.has(place) }
+pub fn Pipes.new() -> Pipes { Pipes {} }
 
-pub ErrorPipes is Net {
+// Takes the wave's next command, even if it couldn't be started.
+pub fn Pipes.add(edit self, place: Int, started: exec.StartResult) {
+  @stopwatch.add_target()
+  :started(child) = started else return
+  for stream in [exec.Stream.output, :error] {
+    pipe = Exec.stream(child, stream) else panic("both of a command's streams are pipes")
+    @sources[pipe.key()] = Source { place, stream }
+  }
+
+  @unfinished_stderr.add(place)
+}
+
+pub fn Pipes.is_stderr_unfinished(self, place: Int) -> Bool { @unfinished_stderr.has(place) }
+
+pub Pipes is Net {
   fn read_some(edit self, pipe: net.Conn, edit into: List<u8>, max_bytes: Int) -> Net.read_some {
+    began = Clock.monotonic_micros()
+    source = @sources.get(pipe.id().key()) else panic("only the commands' pipes are read")
     answer = Net.read_some(pipe, edit into, max_bytes)
-    if answer is :closed and @places.swap_remove(pipe.id().key()) is some(place) {
-      @unfinished.swap_remove(place)
+    if answer is :ok(size) and size > 0 { @stopwatch.switch_to(source.place, began) }
+    if answer is :closed and source.stream is :error {
+      @unfinished_stderr.swap_remove(source.place)
     }
 
     answer

@@ -9,7 +9,7 @@ import ./capture { Capture }
 import ./mask { Masker }
 import ./outcome { Outcome, Status, Stopped }
 import ./pattern { Pattern }
-import ./pipes { ErrorPipes }
+import ./pipes { Pipes }
 import ./target { Target }
 
 pub data Job {
@@ -37,7 +37,9 @@ pub data WaveResult { outcomes: List<Outcome>, interruption: SignalKind? }
 // Each part knows a target by its place in the wave.
 type Runner {
   running: Children<Int>,
-  error_pipes: ErrorPipes = ErrorPipes.new(),
+  pipes: Pipes = Pipes.new(),
+  // When each command that can still time out would, if no time were spent on the others' output.
+  deadlines: Map<Int, MonotonicTime> = Map(),
   runs: List<Run> = [],
   interruption: SignalKind? = none,
 }
@@ -119,9 +121,9 @@ pub fn run_wave(job: Job, targets: [Target], signals: SignalQueue) -> WaveResult
     runner.handle_events(signals)
   }
 
-  Runner { runs, error_pipes, interruption, .. } = take runner
+  Runner { runs, pipes, interruption, .. } = take runner
   var outcomes = List<Outcome>()
-  for index, run in take runs { outcomes.push(run.finish(error_pipes.is_unfinished(index))) }
+  for index, run in take runs { outcomes.push(run.finish(pipes.is_stderr_unfinished(index))) }
   WaveResult { outcomes, interruption }
 }
 
@@ -169,14 +171,15 @@ fn Runner.launch_when_possible(
 }
 
 fn Runner.add(edit self, job: Job, target: Target, take started: exec.StartResult) {
-  if started is :started(child) { @error_pipes.watch(@runs.size, child) }
+  @pipes.add(@runs.size, started)
+  @deadlines[@runs.size] = Clock.monotonic() + job.timeout
   stop = exec.StopOptions { grace, read_after: job.linger }
-  if not @running.add(@runs.size, started, job.timeout, stop) { panic("each index is added once") }
+  if not @running.add(@runs.size, started, forever, stop) { panic("each index is added once") }
   capture = Capture.new(Masker.new(target, job.masks), job.keep_bytes)
   @runs.push(Run { stdout: capture, stderr: capture })
 }
 
-// Waits for output, an exit or a signal, and handles all that has arrived.
+// Waits for output, an exit, a timeout or a signal, and handles all that has arrived.
 fn Runner.handle_events(edit self, signals: SignalQueue) {
   claim @runs.size == old @runs.size and has_own_endings(@runs, old @runs)
   claim if old @interruption is not none { @interruption is not none }
@@ -187,28 +190,57 @@ fn Runner.handle_events(edit self, signals: SignalQueue) {
   @note(signal)
 }
 
-// Waits until there's output or an exit to record.
+// Waits until there's output or an exit to record, or until the next command's time is up.
 fn Runner.read_pipes(edit self) {
-  with Net = edit @error_pipes { @running.wait() }
+  until_next = @enforce_timeouts()
+  with Net = edit @pipes { tasks.limit_waits(until_next, () => @running.wait()) }
+}
+
+// Times out each command whose time is up, and returns how long the next one has left. `running`
+// isn't given a limit any sooner, since it would count the time spent on the others' output.
+fn Runner.enforce_timeouts(edit self) -> Duration {
+  now = Clock.monotonic()
+  var until_next: Duration = forever, overdue = List<Int>()
+  for index, deadline in @deadlines {
+    left = deadline - now + 1us * @pipes.stopwatch.spent_on_others(index)
+    if left > 0s { until_next = min(until_next, left) } else { overdue.push(index) }
+  }
+
+  for index in overdue {
+    @deadlines.swap_remove(index)
+    @running.set_time_limit(index, 0s)
+  }
+
+  until_next
 }
 
 fn Runner.record_events(edit self) {
   claim @runs.size == old @runs.size and has_own_endings(@runs, old @runs)
 
   while @running.next() is some(event) {
+    if event is :output(index, _) | :error(index, _) {
+      @pipes.stopwatch.switch_to(index, Clock.monotonic_micros())
+    }
+
     match event {
       :output(index, bytes) => @runs[index].stdout.add(bytes)
       :error(index, bytes) => @runs[index].stderr.add(bytes)
-      :exited(index, ending) => @runs[index].ending = ending
+      :exited(index, ending) => {
+        @runs[index].ending = ending
+        @deadlines.swap_remove(index)
+      }
       :writable(_) => {}
     }
   }
+
+  @pipes.stopwatch.switch_to(none, Clock.monotonic_micros())
 }
 
 // At the first signal, starts stopping every command. Their pipes are still read until they end.
 fn Runner.note(edit self, signal: SignalKind?) {
   if signal is none or @interruption is not none { return }
   @interruption = signal
+  @deadlines.clear()
   for index in 0..@runs.size {
     // A command may have ended unnoticed while others were being launched. It keeps its own status,
     // but a long `linger` mustn't hold up the report.
