@@ -1,17 +1,7 @@
 # Notes
 
 ## Open questions
-- **What can the first wave disagree with?** SPEC.md compares a wave with the earlier ones, and the
-  first has none. Here it's compared with its own most common success, so first targets that
-  disagree among themselves halt the run.
-- **What is the threshold?** SPEC.md gives no number. Failures and unfamiliar results each have a
-  limit, which covers the whole run so far and is 0 unless the user raises it.
-- **What if a name is also an ordinary word, or fits a hole?** Here each output is masked by itself.
-  So `db` gets its own group if every target prints "connected to db", or prints its name under
-  `--mask '{hex}'`, and that can halt a healthy run. The alternative is to fold outputs that agree
-  under any reading, which could hide a real difference.
-- **Should a second signal give up on the report?** Here the report comes first, so while its reader
-  is stuck, SIGINT, SIGTERM and SIGHUP all wait. No command is running by then.
+None.
 
 ## Rules that must always hold
 1. Every target appears in exactly one result group, or in the list never started.
@@ -34,6 +24,9 @@
   without being launched. A new folder at the same real path is still that target.
 - A relative program, such as `./migrate`, is looked up in each target's folder. A command that can't
   be launched is a failure of its target, and isn't in the list never started.
+- The first wave is compared with its own most common success, so first targets that disagree among
+  themselves can halt the run.
+- Both limits default to 0, and cover the whole run so far.
 - A wave that has begun runs to its end, even if its first results pass a limit.
 - If a wave needs more files than may be open, its later targets start as earlier ones end. But
   if the system refuses a new process, that target fails.
@@ -50,6 +43,8 @@
   targets' output. So a background process that prints megabytes in a wide wave needs a longer
   `--linger`.
 - Commands have no terminal, so they can't ask for a password.
+- Each output is masked by itself, even where a name is an ordinary word or fits a hole. So `db` gets
+  its own group if every target prints "connected to db", or prints its name under `--mask '{hex}'`.
 - A name or a pattern doesn't match inside a longer run of ASCII letters and digits, except that a
   pattern may begin or end there with `{number}`. The end of a terminal's escape sequence of up to 128
   bytes, such as a color code, isn't part of the next word.
@@ -61,6 +56,7 @@
 - Control characters and invalid bytes in output are shown as `\xhh`. Targets are quoted for a shell.
 - Output that spells out `{name}` or `\x1b` is shown as it is. It looks like the placeholder or the
   byte, but isn't folded with it.
-- A signal that comes while the report is being made or written takes effect once it's all written.
+- The report is written in full before a signal takes effect, even a second one, and even if the
+  report's reader is stuck.
 - If the report can't be written, it goes to standard error, unless its reader just left, as `head`
   does, in a run that wasn't interrupted.
