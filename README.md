@@ -113,16 +113,18 @@ tested.
 - **Every target gets the command as it was parsed,** and only just after its folder was seen to
   have the same real path as when the run began. A link could still change between that look and
   the start.
-- **Failures and unfamiliar results are counted exactly.** Unless a signal comes, the next wave
-  starts exactly when targets remain and neither count is over its limit. With the default limits,
-  that's only while every target so far has succeeded with the very same result.
+- **Failures and unfamiliar results are counted exactly,** with the familiar result chosen as above.
+  Unless a signal comes, the next wave starts exactly when targets remain and neither count is over
+  its limit. With the default limits, that's only while every target so far has succeeded with the
+  very same result.
 - **Each wave has the size that `--first`, `--growth` and `--max-wave` ask for,** unless fewer
   targets remain. Those options and the two limits are followed as they were parsed. The parsing is
   only tested.
 - **A run that ends by itself has the exit code in the table:** 4 if the report wasn't written, and
-  otherwise 0, 1 or 3. So 0 means that every target ran and exited with 0 and, unless
-  `--max-unfamiliar` was raised, that all had the same result. A refused folder gives 2. Exit 2
-  for a wrong command line, and ending by a signal, are only tested.
+  otherwise 0, 1 or 3. So 0 means that every target ran and exited with 0, that no result had its
+  output left open, and that all had the same result, but for as many as `--max-unfamiliar` allows.
+  A refused folder gives 2. Noticing that output was left open, exit 2 for a wrong command line, and
+  ending by a signal are only tested.
 
 ## What's checked on every run
 That all of a wave's commands have ended before it's judged, or have been given up on after SIGKILL.
@@ -134,7 +136,8 @@ Besides the jobs named above:
 - **Masking,** and so whether two outputs count as the same. It's compared with a simple model on
   generated patterns and lines, and streams are split into generated chunks.
 - **The differences.** On generated outputs, they must give back the rare one.
-- **Draining the pipes,** and what `--timeout`, `--linger`, `--keep` and signals do.
+- **Draining the pipes,** and what `--timeout`, `--linger`, `--keep` and signals do. In generated
+  waves with slow pipes, each command must time out within half a second of when it's due.
 
 src/main.tests runs the whole program on a simulated machine. It compares generated runs of up to 30
 targets with a simple model, and checks that every target is accounted for under signals and faults.
