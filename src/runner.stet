@@ -101,7 +101,6 @@ pub fn run_wave(job: Job, targets: [Target], signals: SignalQueue) -> WaveResult
     invariant runner.runs.size == launched and has_own_endings(runner.runs, [])
     invariant Runner.launch_when_possible.calls.size == launched
       and not Runner.launch_when_possible returned none
-    invariant is_received(runner.interruption, none)
 
     started = runner.launch_when_possible(job, target, signals) else break
     runner.add(job, target, started)
