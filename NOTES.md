@@ -7,15 +7,18 @@ None.
 1. Every target appears in exactly one result group, or in the list never started.
 2. Outputs with different exit statuses are never folded together.
 3. A new wave starts only after the previous wave has been judged in full.
-4. Once failures or unfamiliar results pass their limit, nothing more is launched.
-5. The command never runs twice for one target.
+4. No wave starts while the count of failures or of unfamiliar results is over its limit.
+5. The command never runs twice for one target, and no launched target is listed as never started,
+   however a recorded run is halted, killed or resumed, even twice at once.
 6. Results are folded together exactly when they're the same once their variable parts have become
    placeholders, such as `{name}` and `{hex}`.
 7. However much a command prints, on either stream, it's never left blocked on a full pipe.
-8. If a run exits with 0, the targets whose result differs from the familiar one are within
-   `--max-unfamiliar`.
+8. A run exits with 0 only if every target succeeded, and those whose result is neither familiar nor
+   accepted are within `--max-unfamiliar`.
 9. A run in which any target's output was left open, on either stream, never exits with 0.
 10. No command times out because fanfold was busy with other targets' output.
+11. After SIGKILL or a power cut, a record still opens, with every earlier wave intact.
+12. A command line that's refused launches nothing, and leaves the record unchanged.
 
 ## Other rules
 - Every folder is checked before anything runs. One that's missing, or is named twice by any spelling
@@ -32,10 +35,12 @@ None.
   if the system refuses a new process, that target fails.
 - A failure counts only as a failure, and is never familiar or unfamiliar.
 - The report's groups go largest first, and are compared with the largest even if it isn't the
-  familiar result. If groups tie in size, the one that appeared first is the most common.
+  familiar result. If groups tie in size, the one that appeared first is the most common. But "result
+  unknown" is always the last group, and is compared with nothing. All killed waves share it.
 - The two streams are compared separately, so the order of lines between them doesn't matter.
 - A command that's stopped gets SIGTERM, and SIGKILL 5 s later, along with all that it started. It's a
-  failure however it then exits. If fanfold itself gets SIGKILL, so do the commands, with no report.
+  failure however it then exits. If fanfold itself gets SIGKILL, so do the commands, with no report
+  until `--show` or `--resume`.
 - What a command leaves running when it exits by itself isn't killed. If that still has a pipe, the
   reading ends at `--linger`, at `--timeout` or 5 s after a signal. The command keeps its own status,
   but its output was left open, so it's a failure.
@@ -60,3 +65,16 @@ None.
   report's reader is stuck.
 - If the report can't be written, it goes to standard error, unless its reader just left, as `head`
   does, in a run that wasn't interrupted.
+- A wave that a signal stopped before its first launch keeps its number, but the next one grows from
+  the last that started any target.
+- A record has each folder's path as it was written, from the first working directory. So a resumed
+  run follows the same links, and finds its folders wherever the record is moved.
+- A record counts as one that can't be updated if it's removed, moved, replaced or overwritten
+  mid-run. A wave whose results couldn't be saved is in that report, but is "result unknown" later.
+- If a resume can't save its new limits or accepted results, that's exit 5 too. A record that can't
+  be opened for writing is refused.
+- A signal ends fanfold by that signal even where exit 5 applies, as it does with exit 4.
+- A record that was cut short, added to or changed by anything else is damaged, and none of it is
+  used.
+- `--record`, `--resume` and `--show` can each be given only once. A `--show` doesn't count as running
+  the record, so it keeps out neither another `--show` nor a `--resume`.
