@@ -136,7 +136,7 @@ test "one tolerated result doesn't let more like it through" {
     result = run_in("a b c d e f g h i j k l", "--max-unfamiliar 1")
     expect result.exit_code == 3
     expect result.stdout == """
-      == 7 targets: exit 0
+      == 7 targets: exit 0, unfamiliar
          c d e f g h i
          stdout:
          | wiped
@@ -166,7 +166,7 @@ test "a share counts an unfamiliar result in each wave that has it" {
          stdout:
          | ok
 
-      == 2 targets: exit 0
+      == 2 targets: exit 0, unfamiliar
          d e
          stdout, compared with the most common:
          - ok
@@ -186,7 +186,7 @@ test "the familiar result stays the same when it's outnumbered" {
     result = run_in("a b c d e f g h i j k l", "--max-unfamiliar 7")
     expect result.exit_code == 0
     expect result.stdout == """
-      == 7 targets: exit 0
+      == 7 targets: exit 0, unfamiliar
          c d e f g h i
          stdout:
          | skipped
@@ -210,7 +210,7 @@ test "the familiar result comes from the first wave that has a success" {
     result = run_in("a b c d e f", "--first 1 --max-failures 1 --max-unfamiliar 1")
     expect result.exit_code == 1
     expect result.stdout == """
-      == 3 targets: exit 0
+      == 3 targets: exit 0, unfamiliar
          c d e
          stdout:
          | new
@@ -296,7 +296,7 @@ test "a signal during a launch leaves the rest of the wave unstarted" {
     launched = Exec.calls.count(call => call[0] == "maintain")
     unstarted = six.words().list()[launched..].join(" ")
     expect process.stdout().contains("never started\n   {unstarted}\n")
-    expect process.stdout().contains(": exit 0\n   srv/a")
+    expect process.stdout().contains(": exit 0, unfamiliar\n   srv/a\n")
   })
 }
 
@@ -548,7 +548,8 @@ test "a command has its timeout, plus the time spent on the others' output" (tal
     lists = lists_in(run_in(names.join(" "), "--first 8 --timeout 1m").stdout)
     for target, talker in talkers {
       ending = if talker.is_late { ": timed out, then killed by SIGTERM" } else { ": exit 0" }
-      expect lists.any(list => list.targets.has(names[target]) and list.heading.ends_with(ending))
+      own = lists.first_where(list => list.targets.has(names[target])) else panic("it's listed")
+      expect own.heading.trim_suffix(", unfamiliar").ends_with(ending)
     }
   })
 }

@@ -143,7 +143,7 @@ pub fn Plan.expected(self) -> Expected {
   Expected {
     started: List.filled_by(run, target => name_of(target)),
     progress,
-    lists: lists_of(results, run),
+    lists: lists_of(results, run, familiar),
     last_line: "{ending} after {waves.with_noun("wave")}: {totals}.",
     exit_code: if is_halted { 3 } else if failures == 0 and is_within { 0 } else { 1 },
   }
@@ -156,7 +156,7 @@ fn most_common(results: [Result]) -> Result? {
 }
 
 // Larger groups come first, and of two that tie, the one that appeared first.
-fn lists_of(results: [Result], run: Int) -> List<Listed> {
+fn lists_of(results: [Result], run: Int, familiar: Result?) -> List<Listed> {
   var lists = List<Listed>()
   for size in reverse 1..=run {
     for first, result in results[..run] {
@@ -166,7 +166,8 @@ fn lists_of(results: [Result], run: Int) -> List<Listed> {
       }
 
       if alike.size == size and alike[0] == name_of(first) {
-        lists.push(list(result.heading, alike))
+        is_unfamiliar = result.heading == "exit 0" and result != familiar
+        lists.push(list(if is_unfamiliar { "exit 0, unfamiliar" } else { result.heading }, alike))
       }
     }
   }

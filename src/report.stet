@@ -58,9 +58,7 @@ pub fn render(rollout: Rollout, labels: [Text], interruption: unix.SignalKind? =
   all = sections(rollout)
   var text = ""
   for index, section in all {
-    title = if section.outcome is some(outcome) { describe(outcome) } else { "never started" }
-
-    text.add("== {section.targets.size.with_noun("target")}: {title}\n")
+    text.add("== {section.targets.size.with_noun("target")}: {title(section, rollout)}\n")
     add_wrapped(edit text, section.targets.map(target => printable.word(labels[target])))
     if section.outcome is some(outcome) {
       if index > 0 and all[0].outcome is some(most_common) {
@@ -76,6 +74,12 @@ pub fn render(rollout: Rollout, labels: [Text], interruption: unix.SignalKind? =
   }
 
   text + conclusion(rollout, interruption) + "\n"
+}
+
+fn title(section: Section, rollout: Rollout) -> Text {
+  outcome = section.outcome else return "never started"
+  if rollout.is_unfamiliar(outcome) { return "{describe(outcome)}, unfamiliar" }
+  describe(outcome)
 }
 
 fn describe(outcome: Outcome) -> Text {

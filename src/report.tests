@@ -57,7 +57,7 @@ test "rare results are shown as differences from the most common" {
        | 5
        | 6
 
-    == 1 target: exit 0
+    == 1 target: exit 0, unfamiliar
        t0
        stdout, compared with the most common:
        ... 2 matching lines

@@ -41,6 +41,10 @@ pub fn Rollout.new(policy: Policy, target_count: Size) -> Rollout {
 
 pub fn Rollout.judged(self) -> Size { @groups.target_count }
 
+pub fn Rollout.is_unfamiliar(self, outcome: Outcome) -> Bool {
+  outcome.is_success() and outcome != @familiar
+}
+
 pub fn Rollout.has_too_many_failures(self) -> Bool {
   @policy.max_failures.is_passed(@failures, @judged())
 }
@@ -100,7 +104,7 @@ pub fn Rollout.judge(edit self, wave: [Outcome]) {
   }
 
   if @familiar is none { @familiar = most_common_success(wave) }
-  @unfamiliar += wave.count(outcome => outcome.is_success() and outcome != @familiar)
+  @unfamiliar += wave.count(outcome => @is_unfamiliar(outcome))
   @failures += wave.count(outcome => not outcome.is_success())
   @groups.add_all(wave)
   @waves_judged += 1
