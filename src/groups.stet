@@ -17,6 +17,8 @@ pub type Groups {
     }
   }
 
+  claim every outcome, targets in @members { targets.size == @outcomes.count_of(outcome) }
+
   // Every target's outcome has a group, and every group has a target.
   claim every outcome: Outcome { @members.has(outcome) == @outcomes.has(outcome) }
 
@@ -39,6 +41,17 @@ pub fn Groups.add_all(edit self, outcomes: [Outcome]) {
   claim @outcomes == old @outcomes + outcomes
 
   for outcome in outcomes { @add(outcome) }
+}
+
+// Returns none for a target that hasn't been added.
+pub fn Groups.outcome_of(self, target: Int) -> Outcome? {
+  claim result == @outcomes.get(target)
+
+  for outcome, targets in @members {
+    if targets.has(target) { return outcome }
+  }
+
+  none
 }
 
 // A group never mixes exit statuses, and no target is in two groups.

@@ -124,18 +124,21 @@ fn exit_code_for(rollout: Rollout) -> ExitCode {
     every outcome in outcomes { not outcome.is_left_open }
   }
 
-  // There's one result that every target had, apart from as many as --max-unfamiliar allows.
+  // There's one result that every target had, apart from those with an accepted result and as many
+  // as --max-unfamiliar allows.
   claim if result.code == 0 and outcomes.size > 0 {
     any usual in outcomes {
       not rollout.policy.max_unfamiliar.is_passed(
-        outcomes.count(outcome => outcome != usual),
+        outcomes.count(outcome => outcome != usual and not rollout.accepted.has(outcome)),
         rollout.target_count,
       )
     }
   }
 
-  // Unless it has allowed unfamiliar results, it can also rely on their all being the same.
-  claim if result.code == 0 and rollout.policy.max_unfamiliar is :count(0) | :percent(0) {
+  // Unless it has allowed or accepted other results, it can also rely on their all being the same.
+  claim if result.code == 0
+      and rollout.policy.max_unfamiliar is :count(0) | :percent(0)
+      and rollout.accepted.is_empty() {
     every outcome in outcomes { outcome == outcomes[0] }
   }
 

@@ -79,6 +79,7 @@ pub fn render(rollout: Rollout, labels: [Text], interruption: unix.SignalKind? =
 fn title(section: Section, rollout: Rollout) -> Text {
   outcome = section.outcome else return "never started"
   if rollout.is_unfamiliar(outcome) { return "{describe(outcome)}, unfamiliar" }
+  if rollout.accepted.has(outcome) { return "{describe(outcome)}, accepted" }
   describe(outcome)
 }
 

@@ -78,6 +78,15 @@ test "rare results are shown as differences from the most common" {
     """
 }
 
+test "a success is headed as familiar, unfamiliar or accepted, whatever its group's size" {
+  var rollout = Rollout.new(Policy {}, 4)
+  rollout.judge([printed("a")])
+  rollout.judge([printed("b"), printed("c"), printed("c")])
+  rollout.accept(3)
+  expect render(rollout, ["t0", "t1", "t2", "t3"]).lines().filter(line => line.starts_with("=="))
+    == ["== 2 targets: exit 0, accepted", "== 1 target: exit 0", "== 1 target: exit 0, unfamiliar"]
+}
+
 test "in a tie the earliest result is the most common, and a missing newline shows" {
   expect report_on([printed("ok\n"), printed("ok")])
     .contains("   - ok\n   + ok\n   \\ no newline at the end\n")

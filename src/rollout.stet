@@ -18,14 +18,21 @@ pub type Rollout {
   pub readonly failures: Size = 0,
   // The one result that the successes are compared with, from the first wave that has any.
   pub readonly familiar: Outcome? = none,
+  // The other successes that the user has declared harmless.
+  pub readonly accepted: Set<Outcome> = Set(),
   pub readonly unfamiliar: Size = 0,
 }
   claim @last_wave_size <= @groups.target_count <= @target_count
   claim @failures == @groups.outcomes.count(outcome => outcome.is_failure())
 
   // Every other success counts once. A failure has its own limit, so it isn't counted here too.
-  claim @unfamiliar
-    == @groups.outcomes.count(outcome => not outcome.is_failure() and outcome != @familiar)
+  claim @unfamiliar == @groups.outcomes.count(outcome => {
+    not outcome.is_failure() and outcome != @familiar and not @accepted.has(outcome)
+  })
+
+  claim every outcome in @accepted {
+    not outcome.is_failure() and outcome != @familiar and @groups.outcomes.has(outcome)
+  }
 
   claim match @familiar {
     some(usual) => not usual.is_failure() and @groups.outcomes.has(usual)
@@ -34,7 +41,7 @@ pub type Rollout {
 
 pub fn Rollout.new(policy: Policy, target_count: Size) -> Rollout {
   claim result.policy == policy and result.target_count == target_count
-  claim result.judged() == 0 and result.unfamiliar == 0
+  claim result.judged() == 0 and result.unfamiliar == 0 and result.accepted.is_empty()
 
   Rollout { policy, target_count, groups: Groups.new() }
 }
@@ -42,7 +49,7 @@ pub fn Rollout.new(policy: Policy, target_count: Size) -> Rollout {
 pub fn Rollout.judged(self) -> Size { @groups.target_count }
 
 pub fn Rollout.is_unfamiliar(self, outcome: Outcome) -> Bool {
-  outcome.is_success() and outcome != @familiar
+  outcome.is_success() and outcome != @familiar and not @accepted.has(outcome)
 }
 
 pub fn Rollout.has_too_many_failures(self) -> Bool {
@@ -96,6 +103,7 @@ pub fn Rollout.judge(edit self, wave: [Outcome]) {
   claim @groups.outcomes == old @groups.outcomes + wave
   claim @policy == old @policy and @target_count == old @target_count
   claim @last_wave_size == wave.size
+  claim identical(@accepted, old @accepted)
 
   // The first wave that has a success settles the familiar result for good.
   claim if old @familiar is not none { @familiar == old @familiar }
@@ -109,6 +117,29 @@ pub fn Rollout.judge(edit self, wave: [Outcome]) {
   @groups.add_all(wave)
   @waves_judged += 1
   @last_wave_size = wave.size
+}
+
+pub table Unacceptable | reason: Str {
+  never_started        | "it never started, so it has no result to accept"
+  failed               | "a failure can't be accepted, so raise --max-failures instead"
+}
+
+// Declares a target's result harmless, for every target that has it or comes to have it.
+pub fn Rollout.accept(edit self, target: Int) {
+  spec named = old @groups.outcomes.get(target)
+  claim succeeds == (named is some(outcome) and not outcome.is_failure())
+  claim every outcome: Outcome {
+    @accepted.has(outcome)
+      == ((old @accepted).has(outcome) or (succeeds and outcome == named and outcome != @familiar))
+  }
+
+  claim identical(self, Rollout { ..old self, accepted: @accepted, unfamiliar: @unfamiliar })
+
+  outcome = @groups.outcome_of(target) else fail Unacceptable.never_started
+  if not outcome.is_success() { fail Unacceptable.failed }
+  if not @is_unfamiliar(outcome) { return }
+  @unfamiliar -= @groups.members[outcome].size
+  @accepted.add(outcome)
 }
 
 // Of successes that tie, only the earliest counts as the most common.
@@ -135,10 +166,11 @@ fn most_common_success(wave: [Outcome]) -> Outcome? {
   copy wave.filter(outcome => outcome.is_success()).max_by(outcome => counts[outcome])
 }
 
-// With the default limits, the command reaches more targets only while every one so far has
-// succeeded with the very same result.
+// With the default limits and nothing accepted, the command reaches more targets only while every
+// one so far has succeeded with the very same result.
 pub proof fn strict_run_only_widens_on_agreement(rollout: Rollout) {
   require rollout.policy.max_failures == :count(0), rollout.policy.max_unfamiliar == :count(0)
+  require rollout.accepted.is_empty()
   claim if rollout.next_wave() is not none {
     every outcome in rollout.groups.outcomes {
       not outcome.is_failure() and outcome == rollout.groups.outcomes[0]

@@ -5,12 +5,15 @@ fn outcome_of(letter: u8) -> Outcome {
   Outcome { status: :exited(if letter is 'A'..='Z' { 1 } else { 0 }), stdout: [letter] }
 }
 
+fn Rollout.go_on(edit self, letters: Str) {
+  while @next_wave() is some(wave) {
+    @judge(letters.bytes[wave.start..wave.end].map(letter => outcome_of(letter)))
+  }
+}
+
 fn run(policy: Policy, letters: Str) -> Rollout {
   var rollout = Rollout.new(policy, letters.size)
-  while rollout.next_wave() is some(wave) {
-    rollout.judge(letters.bytes[wave.start..wave.end].map(letter => outcome_of(letter)))
-  }
-
+  rollout.go_on(letters)
   rollout
 }
 
@@ -66,3 +69,25 @@ test "a share is of the targets that have run, and not of them all" {
 }
 
 test "a run with no targets has no wave" { expect tally("") == (0, 0, 0) }
+
+test "an accepted result stops counting, for earlier targets and later ones" {
+  letters = "aabbaabcbaaaaaaaa"
+  var rollout = run(Policy { first_wave: 2 }, letters)
+  rollout.accept(each(2, 3))
+  expect rollout.unfamiliar == 0
+  rollout.go_on(letters)
+  expect (rollout.judged(), rollout.unfamiliar) == (14, 1)
+}
+
+test "accepting a familiar or an accepted result changes nothing" {
+  var rollout = run(Policy { first_wave: 6 }, "aaabbc")
+  rollout.accept(3)
+  rollout.accept(each(0, 3, 4))
+  expect rollout.unfamiliar == 1 and rollout.accepted.keys() == [outcome_of('b')]
+}
+
+test "only a success can be accepted" {
+  var rollout = run(Policy {}, "aXab")
+  expect rollout.accept(1) fails Unacceptable.failed
+  expect rollout.accept(3) fails Unacceptable.never_started
+}
