@@ -8,6 +8,7 @@ pub type Status =
   | interrupted(Stopped)
   | needed_terminal(Stopped)
   | launch_failed(reason: Text)
+  | unknown  // Its wave began, but the wave's results were never saved.
 
 // How a command ended once it was told to stop. It's `unseen` if even SIGKILL didn't end it in
 // time.

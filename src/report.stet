@@ -16,7 +16,8 @@ spec fn appearances(sections: [Section], target: Int) -> Int {
   sections.sum(section => section.targets.count_of(target))
 }
 
-// Returns the groups from the largest to the smallest, and then any targets that never started.
+// Returns the groups from the largest to the smallest, then any targets whose result is unknown,
+// and then any that never started.
 fn sections(rollout: Rollout) -> List<Section> {
   // Every target appears exactly once.
   claim every target in 0..rollout.target_count { appearances(result, target) == 1 }
@@ -36,7 +37,7 @@ fn sections(rollout: Rollout) -> List<Section> {
     all.push(Section { outcome, targets })
   }
 
-  all.sort_by(section => -section.targets.size)
+  all.sort_by(section => (section.outcome?.status == :unknown, -section.targets.size))
 
   var never_started = List<Int>()
   for next in rollout.judged()..rollout.target_count {
@@ -60,7 +61,7 @@ pub fn render(rollout: Rollout, labels: [Text], interruption: unix.SignalKind? =
   for index, section in all {
     text.add("== {section.targets.size.with_noun("target")}: {title(section, rollout)}\n")
     add_wrapped(edit text, section.targets.map(target => printable.word(labels[target])))
-    if section.outcome is some(outcome) {
+    if section.outcome is some(outcome) and outcome.status is not :unknown {
       if index > 0 and all[0].outcome is some(most_common) {
         add_differences(edit text, "stdout", most_common.stdout, outcome.stdout)
         add_differences(edit text, "stderr", most_common.stderr, outcome.stderr)
@@ -91,6 +92,7 @@ fn describe(outcome: Outcome) -> Text {
     :interrupted(stopped) => "interrupted, {describe_stop(stopped)}"
     :needed_terminal(stopped) => "needed a terminal, {describe_stop(stopped)}"
     :launch_failed(reason) => "couldn't launch: {reason}"
+    :unknown => "result unknown"
   }
 
   if outcome.is_left_open { "{status}, with its output left open" } else { status }
@@ -170,12 +172,12 @@ pub fn totals(rollout: Rollout) -> Text {
 fn conclusion(rollout: Rollout, interruption: unix.SignalKind?) -> Text {
   ending: Text = if interruption is some(signal) {
     "Interrupted by {signal_name(signal.number)}"
-  } else if not rollout.is_over_limit() {
-    "Finished"
   } else if rollout.judged() < rollout.target_count {
     "Halted"
-  } else {
+  } else if rollout.is_over_limit() {
     "Finished over a limit"
+  } else {
+    "Finished"
   }
 
   "{ending} after {rollout.waves_judged.with_noun("wave")}: {totals(rollout)}."

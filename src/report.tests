@@ -87,6 +87,29 @@ test "a success is headed as familiar, unfamiliar or accepted, whatever its grou
     == ["== 2 targets: exit 0, accepted", "== 1 target: exit 0", "== 1 target: exit 0, unfamiliar"]
 }
 
+test "unknown results come after the other groups, and are compared with nothing" {
+  unknown = Outcome { status: :unknown }
+  expect report_on([unknown, unknown, printed("ok\n")], waiting: 1) == """
+    == 1 target: exit 0
+       t2
+       stdout:
+       | ok
+
+    == 2 targets: result unknown
+       t0 t1
+
+    == 1 target: never started
+       t3
+
+    Halted after 1 wave: 3 of 4 run, 2 failed (limit 0), 0 unfamiliar (limit 0).
+
+    """
+}
+
+test "a run with targets left is halted, even within its limits" {
+  expect report_on([printed("")], waiting: 1).contains("\nHalted after 1 wave: 1 of 2 run")
+}
+
 test "in a tie the earliest result is the most common, and a missing newline shows" {
   expect report_on([printed("ok\n"), printed("ok")])
     .contains("   - ok\n   + ok\n   \\ no newline at the end\n")

@@ -14,6 +14,7 @@ pub type Rollout {
   pub readonly target_count: Size,
   pub readonly groups: Groups,
   pub readonly waves_judged: Size = 0,
+  // A signal can stop a wave before its first launch, which leaves this as it was.
   pub readonly last_wave_size: Size = 0,
   pub readonly failures: Size = 0,
   // The one result that the successes are compared with, from the first wave that has any.
@@ -102,7 +103,7 @@ pub fn Rollout.judge(edit self, wave: [Outcome]) {
   proved require @judged() + wave.size <= @target_count
   claim @groups.outcomes == old @groups.outcomes + wave
   claim @policy == old @policy and @target_count == old @target_count
-  claim @last_wave_size == wave.size
+  claim @last_wave_size == if wave.is_empty() { old @last_wave_size } else { wave.size }
   claim identical(@accepted, old @accepted)
 
   // The first wave that has a success settles the familiar result for good.
@@ -116,7 +117,7 @@ pub fn Rollout.judge(edit self, wave: [Outcome]) {
   @failures += wave.count(outcome => not outcome.is_success())
   @groups.add_all(wave)
   @waves_judged += 1
-  @last_wave_size = wave.size
+  if not wave.is_empty() { @last_wave_size = wave.size }
 }
 
 pub table Unacceptable | reason: Str {

@@ -91,3 +91,11 @@ test "only a success can be accepted" {
   expect rollout.accept(1) fails Unacceptable.failed
   expect rollout.accept(3) fails Unacceptable.never_started
 }
+
+test "a wave grows from the number that the last one started, unless that was none" {
+  (started, next_size) = each((0, 6), (1, 2), (4, 8))
+  var rollout = Rollout.new(Policy {}, 30)
+  rollout.judge(List.filled(3, outcome_of('a')))
+  rollout.judge(List.filled(started, outcome_of('a')))
+  expect rollout.next_wave() is some(wave) and wave.number == 3 and wave.size() == next_size
+}

@@ -299,6 +299,7 @@ spec fn is_true_to(status: Status, ending: exec.RunResult) -> Bool {
     :needed_terminal(stopped) =>
       ending.status is :needs_terminal and is_true_to_stop(stopped, ending)
     :launch_failed(_) => ending.status is :not_runnable | :failed(_)
+    :unknown => false
   }
 }
 
