@@ -76,5 +76,4 @@ None.
 - A signal ends fanfold by that signal even where exit 5 applies, as it does with exit 4.
 - A record that was cut short, added to or changed by anything else is damaged, and none of it is
   used.
-- `--record`, `--resume` and `--show` can each be given only once. A `--show` doesn't count as running
-  the record, so it keeps out neither another `--show` nor a `--resume`.
+- A `--show` doesn't count as running the record, so a `--resume` waits up to 5 s for it to read.

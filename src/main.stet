@@ -6,7 +6,8 @@ import io
 import sockets { SignalQueue }
 import system
 import unix { SignalKind }
-import ./options { Request }
+import ./options { NewRun }
+import ./record { Recorder }
 import ./report
 import ./rollout { Rollout }
 import ./runner { Job }
@@ -17,15 +18,15 @@ claim never uses programs except [runner.run_wave]
 claim never uses runner.run_wave except [roll_out]
 
 // There's one rollout, and it follows the policy on the command line.
-claim before roll_out(rollout, _, _, _) {
+claim before roll_out(rollout, _, _, _, _) {
   roll_out never called
     and rollout.judged() == 0
-    and any options.read() returned request { rollout.policy == request.policy }
+    and any options.read() returned :start(request) { rollout.policy == request.policy }
 }
 
 // Its targets are the folders on the command line.
-claim before roll_out(_, _, targets, _) {
-  any options.read() returned request {
+claim before roll_out(_, _, targets, _, _) {
+  any options.read() returned :start(request) {
     targets.size == request.folders.size
       and every index, each in targets { identical(each.folder, request.folders[index]) }
   }
@@ -33,7 +34,7 @@ claim before roll_out(_, _, targets, _) {
 
 // Every wave runs the job on the command line.
 claim before runner.run_wave(job, _, _) {
-  any options.read() returned request { identical(job, request.job) }
+  any options.read() returned :start(request) { identical(job, request.job) }
 }
 
 table ExitCode       | code: u8 {
@@ -42,13 +43,18 @@ table ExitCode       | code: u8 {
   refused            | 2
   halted             | 3
   report_not_written | 4
+  record_not_updated | 5
 }
 
-// Runs waves until the rollout offers no more, or until a signal arrives, which it then returns.
+const stop_signals: [SignalKind] = [:int, :term, :hup]
+
+// Runs waves until the rollout offers no more, the record can't be updated, or a signal arrives,
+// which it then returns.
 fn roll_out(
   edit rollout: Rollout,
   job: Job,
   targets: [Target],
+  edit recorder: Recorder,
   signals: SignalQueue,
 ) -> SignalKind? {
   require rollout.target_count == targets.size
@@ -78,8 +84,11 @@ fn roll_out(
 
   claim before Rollout.next_wave(_) { Rollout.judge.calls.size == runner.run_wave.calls.size }
 
-  // It doesn't give up while a wave is on offer, except at a signal.
-  claim if result is none { last Rollout.next_wave(_) returned none }
+  // It doesn't give up while a wave is on offer, except at a signal or if it can't be recorded.
+  claim if result is none {
+    last Rollout.next_wave(_) returned none or recorder.error is not none
+  }
+
   claim runner.is_received(result, none)
 
   // Even a wave that a signal cut short is judged, so its targets aren't reported as never started.
@@ -91,9 +100,11 @@ fn roll_out(
   }
 
   while rollout.next_wave() is some(wave) {
+    if not recorder.begin_wave(wave.size()) { break }
     io.print_error("wave {wave.number}: starting {wave.size().with_noun("target")}")
     ended = runner.run_wave(job, targets[wave.start..wave.end], signals)
     rollout.judge(ended.outcomes)
+    recorder.end_wave(ended.outcomes)
     if ended.interruption is not none { return ended.interruption }
     io.print_error("wave {wave.number}: {report.totals(rollout)}")
   }
@@ -147,26 +158,47 @@ fn exit_code_for(rollout: Rollout) -> ExitCode {
 }
 
 spec fn has_ended_as(rollout: Rollout) -> Bool {
-  any roll_out(ended, _, _, _) returned _ { identical(ended, rollout) }
+  any roll_out(ended, _, _, _, _) returned _ { identical(ended, rollout) }
 }
 
-// Runs the waves and prints the report. A signal can't cut the report short, since it's the only
-// record of which targets ran.
-fn run(request: Request, targets: [Target], signals: SignalQueue) -> ExitCode {
+// Runs the waves and prints the report.
+fn run(take rollout: Rollout, job: Job, targets: [Target], take recorder: Recorder) -> ExitCode {
+  require rollout.target_count == targets.size
+
   // The report and the exit code are both about the rollout as it ended.
+  claim before conclude(reported, listed, _, _) {
+    has_ended_as(reported) and identical(listed, targets)
+  }
+
+  sockets.receive_signals(stop_signals, signals => {
+    interruption = roll_out(edit rollout, job, targets, edit recorder, signals)
+    if recorder.error is some(e) {
+      io.print_error("fanfold: the record couldn't be updated: {e.unquoted()}")
+    }
+
+    exit = conclude(rollout, targets, interruption, signals)
+    if recorder.error is none { exit } else { :record_not_updated }
+  })
+}
+
+// Prints the report. A signal can't cut it short, since it may be the only record of which targets
+// ran.
+fn conclude(
+  rollout: Rollout,
+  targets: [Target],
+  interruption: SignalKind?,
+  signals: SignalQueue,
+) -> ExitCode {
   claim before report.render(reported, labels, _) {
-    has_ended_as(reported)
+    identical(reported, rollout)
       and labels.size == targets.size
       and every index, label in labels { label == targets[index].label }
   }
 
-  claim before exit_code_for(judged) { has_ended_as(judged) }
   claim before io.write_stdout(bytes) { last report.render returned text and bytes == text.bytes }
-  claim (result.code == 4) == (not io.write_stdout returned _)
-  claim result.code == 4 or (last exit_code_for returned code and result == code)
+  claim result
+    == if io.write_stdout returned _ { exit_code_for(rollout) } else { :report_not_written }
 
-  var rollout = Rollout.new(request.policy, targets.size)
-  interruption = roll_out(edit rollout, request.job, targets, signals)
   text = report.render(rollout, targets.map(each => copy each.label), interruption)
   write_error = print_report(text)
   signal = interruption else signals.next(wait: 0s)
@@ -191,21 +223,41 @@ fn refuse(message: Str) -> u8 {
   io.report(ExitCode.refused.code, "fanfold: {system.unquoted_line(message)}")
 }
 
+fn start(request: NewRun) -> ExitCode {
+  targets = target.resolve_all(request.folders)
+  recorder = if request.record is some(path) {
+    Recorder.create(path, request.job, request.policy, targets)
+  } else {
+    Recorder.off()
+  }
+
+  run(Rollout.new(request.policy, targets.size), request.job, targets, recorder)
+}
+
+fn show(path: Path) -> ExitCode {
+  claim never uses programs
+  claim never uses files except [record.read]
+
+  saved = record.read(path)
+  sockets.receive_signals(
+    stop_signals,
+    signals => conclude(saved.rollout, saved.targets, none, signals),
+  )
+}
+
 fn main() -> u8 {
-  claim every run(_, _, _) returned exit { result == exit.code }
-
-  // Once the command line is read, either the run takes place, or a folder is refused with exit 2.
-  claim not options.read returned _
-    or run returned _
-    or (result == 2 and not target.resolve_all returned _)
-
   request = options.read() catch e { return cli.report(e) }
-  targets = target.resolve_all(request.folders) catch e {
+  exit = {
+    match request {
+      :start(new_run) => start(new_run)
+      :show(path) => show(path)
+    }
+  } catch e {
     return match e {
       target.Refused(refused) => refuse(refused.reason)
       io.Error(error) => refuse(error.unquoted())
     }
   }
 
-  sockets.receive_signals([:int, :term, :hup], signals => run(request, targets, signals)).code
+  exit.code
 }

@@ -9,6 +9,7 @@ import ./model { Listed, Plan, Seconds }
 with scenarios
 
 const six = "srv/a srv/b srv/c srv/d srv/e srv/f"
+const twelve = "a b c d e f g h i j k l"
 
 // Runs a test on a machine that has the folders srv/a to srv/f. The program `maintain` plays
 // `scripts` in the order that it's started, and after those prints "ok".
@@ -551,5 +552,75 @@ test "a command has its timeout, plus the time spent on the others' output" (tal
       own = lists.first_where(list => list.targets.has(names[target])) else panic("it's listed")
       expect own.heading.trim_suffix(", unfamiliar").ends_with(ending)
     }
+  })
+}
+
+test "a recorded run reports as usual, and can be shown again" {
+  with_fleet([ok(), Script { code: 1, steps: [:stderr("locked\n")] }], () => {
+    recorded = run_command("--record run {six} -- maintain")
+    expect recorded.exit_code == 3 and recorded.stdout.contains("== 1 target: exit 1\n   srv/b\n")
+    saved = scenarios.read_file_bytes("run")
+    expect run_command("--show run") == CommandResult { ..recorded, stderr: "" }
+    expect scenarios.read_file_bytes("run") == saved and started_folders().size == 3
+  })
+}
+
+test "a kill or a power cut leaves the wave under way as unknown" {
+  is_power_cut = each(false, true)
+  with_fleet(printing("ok ok ok ok") + [Script { steps: [:sleep(1h)] }], () => {
+    for folder in twelve.words() { scenarios.write_file("{folder}/x", "") }
+    process = start_command("--record run {twelve} -- maintain")
+    _ = tasks.sleep(1m)
+    expect run_command("--show run") == refusal("run: another fanfold is running it")
+    if is_power_cut { scenarios.power_loss() } else { process.signal(:kill) }
+    expect process.wait_for_exit(1m) is not none
+
+    shown = run_command("--show run")
+    expect shown.exit_code == 3
+    expect shown.stdout == """
+      == 3 targets: exit 0
+         a b c
+         stdout:
+         | ok
+
+      == 6 targets: result unknown
+         d e f g h i
+
+      == 3 targets: never started
+         j k l
+
+      Halted after 2 waves: 9 of 12 run, 6 failed (limit 0), 0 unfamiliar (limit 0).
+
+      """
+  })
+}
+
+test "a record that can't be updated stops the run with exit 5, even if nobody reads the report" {
+  is_read = each(true, false)
+  with_fleet([Script { steps: [:sleep(1m), :stdout("ok\n")] }], () => {
+    process = start_command("--record run {six} -- maintain")
+    wait_for_first_launch(process)
+    scenarios.set_disk_fault(:full)
+    if not is_read { process.close_output() }
+    expect process.wait_for_exit(2m) == 5 and started_folders().size == 3
+    expect process.stderr().contains("fanfold: the record couldn't be updated: run: ")
+    expect not is_read or process.stdout().contains("\nHalted after 1 wave: 3 of 6 run, 0 failed")
+  })
+}
+
+test "a file that can't be recorded to or shown is refused" {
+  with_fleet([], () => {
+    scenarios.write_file("notes", "mine")
+    expect run_command("--record notes {six} -- maintain") == refusal("notes: it already exists")
+    expect run_command("--record absent/run {six} -- maintain").exit_code == 2
+    expect run_command("--record run srv/z -- maintain") == refusal("srv/z: no such folder")
+    expect run_command("--show run") == refusal("run: no such file or folder")
+    expect run_command("--show notes") == refusal("notes: not a record of a run")
+    expect run_command("--show srv") == refusal("srv: not a record of a run")
+    for rest in ["srv/a", "--", "-- maintain", "--first 3", "--max-failures 1", "--record run"] {
+      expect run_command("--show notes {rest}") == refusal("--show takes nothing else (see --help)")
+    }
+
+    expect scenarios.read_file("notes") == "mine" and started_folders().is_empty()
   })
 }

@@ -6,15 +6,17 @@ import ./runner { Job }
 
 // Runs a command in many folders in widening waves, and folds matching results together.
 data Options {
-  first: WaveSize = 3,                // how many targets the first wave has
-  growth: Growth = 2,                 // how many times larger each wave is than the last
-  max_wave: WaveSize?,                // the most targets in one wave
-  max_failures: Limit = :count(0),    // halt above this many failures, as 3 or 10%
-  max_unfamiliar: Limit = :count(0),  // halt above this many unfamiliar results, as 3 or 10%
-  masks: List<Text>,                  // a variable part of the output, as 'took {number}ms'
-  timeout: Timeout?,                  // stop a command that runs for longer, as 90s
-  linger: Linger = 2s,                // how long to read from what a command leaves running
-  keep: Size = 1 << 20,               // how much of each stream to keep for the report
+  first: WaveSize?,        // how many targets the first wave has, 3 by default
+  growth: Growth?,         // how many times larger each wave is than the last, 2 by default
+  max_wave: WaveSize?,     // the most targets in one wave
+  max_failures: Limit?,    // halt above this many failures, as 3 or 10%, 0 by default
+  max_unfamiliar: Limit?,  // halt above this many unfamiliar results, as 3 or 10%, 0 by default
+  masks: List<Text>,       // a variable part of the output, as 'took {number}ms'
+  timeout: Timeout?,       // stop a command that runs for longer, as 90s
+  linger: Linger?,         // how long to read from what a command leaves running, 2s by default
+  keep: Size?,             // how much of each stream to keep for the report, 1048576 by default
+  record: cli.File?,       // keep the run in a new file, so that it can be resumed
+  show: cli.File?,         // report on a recorded run, and launch nothing
   operands: List<Operand>,
 }
 
@@ -33,25 +35,55 @@ Options is cli.Cli {
 
 Operand is cli.Cli { word as "FOLDER", separator as "--" }
 
+// Whether anything was given that's fixed once a run has begun.
+fn Options.has_new_run(self) -> Bool {
+  not @operands.is_empty()
+    or @record is not none
+    or @first is not none
+    or @growth is not none
+    or not @masks.is_empty()
+    or @timeout is not none
+    or @linger is not none
+    or @keep is not none
+}
+
+fn Options.has_limits(self) -> Bool {
+  @max_wave is not none or @max_failures is not none or @max_unfamiliar is not none
+}
+
 // What the user asked for.
-pub data Request { folders: List<Path>, job: Job, policy: Policy }
+pub type Request = start(NewRun) | show(record: Path)
+pub data NewRun { folders: List<Path>, job: Job, policy: Policy, record: Path? }
 
 pub fn read() -> Request {
   // Each option that's parsed has its own effect on the run.
-  claim if succeeds {
+  claim if succeeds and result is :start(run) {
     any cli.read<Options>(_, _, _, _, _) returned given {
-      result.policy.first_wave == given.first
-        and result.policy.growth == given.growth
-        and result.policy.max_wave == given.max_wave
-        and result.policy.max_failures == given.max_failures
-        and result.policy.max_unfamiliar == given.max_unfamiliar
-        and result.job.timeout == (given.timeout else forever)
-        and result.job.linger == given.linger
-        and result.job.keep_bytes == given.keep
+      run.policy.first_wave == (given.first else 3)
+        and run.policy.growth == (given.growth else 2)
+        and run.policy.max_wave == given.max_wave
+        and run.policy.max_failures == (given.max_failures else :count(0))
+        and run.policy.max_unfamiliar == (given.max_unfamiliar else :count(0))
+        and run.job.timeout == (given.timeout else forever)
+        and run.job.linger == (given.linger else 2s)
+        and run.job.keep_bytes == (given.keep else (1 << 20))
+        and (run.record is none) == (given.record is none)
     }
   }
 
   options = cli.read<Options>("fanfold")
+  if options.show is some(file) {
+    if options.has_new_run() or options.has_limits() {
+      fail cli.invalid("fanfold", "--show takes nothing else")
+    }
+
+    return :show(file.path())
+  }
+
+  :start(new_run(options))
+}
+
+fn new_run(options: Options) -> NewRun {
   var folders = List<Path>(), command = List<Text>(), is_in_command = false
   for operand in options.operands {
     match operand {
@@ -69,22 +101,23 @@ pub fn read() -> Request {
     fail cli.invalid("fanfold", mistake.message)
   }
 
-  Request {
+  NewRun {
     folders,
     job: Job {
       program: command[0],
       arguments: command[1..],
       masks,
       timeout: options.timeout else forever,
-      linger: options.linger,
-      keep_bytes: options.keep,
+      linger: options.linger else 2s,
+      keep_bytes: options.keep else (1 << 20),
     },
     policy: Policy {
-      first_wave: options.first,
-      growth: options.growth,
+      first_wave: options.first else 3,
+      growth: options.growth else 2,
       max_wave: options.max_wave,
-      max_failures: options.max_failures,
-      max_unfamiliar: options.max_unfamiliar,
+      max_failures: options.max_failures else :count(0),
+      max_unfamiliar: options.max_unfamiliar else :count(0),
     },
+    record: options.record?.path(),
   }
 }

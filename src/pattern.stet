@@ -1,4 +1,5 @@
 // The patterns that declare variable parts, such as "took {number}ms".
+import bytes { Bytes }
 import system
 import ./words
 
@@ -22,6 +23,7 @@ fn is_between_digits(line: [u8], at: Size) -> Bool {
 pub type Piece = literal(List<u8>) | hole(Hole)
 
 pub type Pattern { pub readonly pieces: List<Piece> } where pieces.size > 0
+pub Pattern is Bytes
 
 pub table Mistake | message: LogLine {
   empty           | "a --mask can't be empty"

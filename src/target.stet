@@ -40,7 +40,7 @@ pub fn resolve_all(folders: [Path]) -> List<Target> {
   targets
 }
 
-fn refuse(label: Str, reason: Str) -> never {
+pub fn refuse(label: Str, reason: Str) -> never {
   fail Refused { reason: "{printable.word(label)}: {reason}" }
 }
 

@@ -1,0 +1,156 @@
+// What a record holds: how the run began, and then each thing that happened to it. Reading one
+// replays those, so its counts and groups come from the same code as in the run itself.
+import bytes { Bytes }
+import io
+import system
+import ./journal { Journal }
+import ./outcome { Outcome }
+import ./policy { Policy }
+import ./rollout { Rollout }
+import ./runner { Job }
+import ./target { Target }
+
+data Beginning { job: Job, policy: Policy, targets: List<SavedTarget> }
+
+// A Target, with a folder that doesn't depend on the working directory.
+data SavedTarget { label: Text, folder: Text, name: Text, real_path: Text }
+
+type Event = wave_began(size: Size) | wave_ended(results: List<SavedResult>)
+
+// An outcome is written out just once. They're numbered from 0, in the order that they appear.
+type SavedResult = first(Outcome) | again(number: Size)
+
+Beginning is Bytes { is_saved = true }
+Event is Bytes { is_saved = true }
+
+// A run as its record has it.
+pub data SavedRun { job: Job, targets: List<Target>, rollout: Rollout }
+  where rollout.target_count == targets.size
+
+// Keeps a run's record up to date, if it has one.
+pub type Recorder {
+  journal: Journal?,
+  numbers: Map<Outcome, Size> = Map(),
+  // Why the record couldn't be updated. Nothing is added after that, since it would follow a gap.
+  pub readonly error: io.Error? = none,
+}
+
+pub fn Recorder.off() -> Recorder { Recorder { journal: none } }
+
+pub fn Recorder.create(path: Path, job: Job, policy: Policy, targets: [Target]) -> Recorder {
+  beginning = Beginning { job, policy, targets: targets.map(each => saved_form(each)) }
+  Recorder { journal: naming(path, () => journal.create(path, bytes.encode(beginning))) }
+}
+
+// Returns whether the wave may start, which is only once a kill can't make its targets look new.
+pub fn Recorder.begin_wave(edit self, size: Size) -> Bool {
+  @add(:wave_began(size))
+  @error is none
+}
+
+// Takes the outcomes of the targets that were launched.
+pub fn Recorder.end_wave(edit self, outcomes: [Outcome]) {
+  if @journal is none { return }
+  var results = List<SavedResult>()
+  for outcome in outcomes {
+    if @numbers.get(outcome) is some(number) {
+      results.push(:again(number))
+    } else {
+      @numbers[outcome] = @numbers.size
+      results.push(:first(outcome))
+    }
+  }
+
+  @add(:wave_ended(results))
+}
+
+fn Recorder.add(edit self, event: Event) {
+  if @error is not none { return }
+  edit file = @journal else return
+  file.add(bytes.encode(event)) catch e { @error = e }
+}
+
+pub fn read(path: Path) -> SavedRun { naming(path, () => replay(journal.read(path)).0) }
+
+// Puts the file's name in the message, if it's refused.
+fn naming<T: Owned>(path: Path, use: fn() -> T fails journal.Problem | io.Error) -> T {
+  use() catch journal.Problem(problem) { target.refuse(path.display(), problem.reason) }
+}
+
+// Also returns the number of each outcome.
+fn replay(contents: [u8]) -> (SavedRun, Map<Outcome, Size>) {
+  var at = 0
+  beginning = bytes.try_decode_at<Beginning>(contents, edit at) else fail journal.Problem.damaged
+  var events = List<Event>()
+  while at < contents.size {
+    events.push(bytes.try_decode_at<Event>(contents, edit at) else fail journal.Problem.damaged)
+  }
+
+  var rollout = Rollout.new(beginning.policy, beginning.targets.size)
+  var numbers = Map<Outcome, Size>()
+  for index, event in events {
+    match event {
+      :wave_began(size) => {
+        if size > rollout.target_count - rollout.judged() { fail journal.Problem.damaged }
+        outcomes = if events.get(index + 1) is some(:wave_ended(results)) {
+          outcomes_of(results, edit numbers)
+        } else {
+          List.filled(size, Outcome { status: :unknown })
+        }
+
+        if outcomes.size > size { fail journal.Problem.damaged }
+        rollout.judge(outcomes)
+      }
+      :wave_ended(_) => {}
+    }
+  }
+
+  targets = beginning.targets.map(each => restored(each))
+  (SavedRun { job: beginning.job, targets, rollout }, numbers)
+}
+
+fn outcomes_of(results: [SavedResult], edit numbers: Map<Outcome, Size>) -> List<Outcome> {
+  var outcomes = List<Outcome>()
+  for result in results {
+    match result {
+      :first(outcome) => {
+        numbers[outcome] = numbers.size
+        outcomes.push(outcome)
+      }
+      :again(number) if number < numbers.size => outcomes.push(numbers.key_at(number))
+      :again(_) => fail journal.Problem.damaged
+    }
+  }
+
+  outcomes
+}
+
+fn saved_form(live: Target) -> SavedTarget {
+  Target { label, name, real_path, .. } = live
+  folder = if label.starts_with("/") { copy label } else { absolute(label, io.real_path(".")) }
+  SavedTarget { label, folder, name, real_path }
+}
+
+// Links stay unresolved, so that a resume notices one that has been turned elsewhere. But a leading
+// `..` is resolved, or the folder would be lost along with the working directory, which has no
+// links.
+fn absolute(relative: Str, working_directory: Str) -> Text {
+  var names = working_directory.split('/').filter(name => name != "")
+  var is_leading = true
+  for name in relative.split('/') {
+    if name is "" | "." { continue }
+    is_leading = is_leading and name == ".."
+    if is_leading { _ = names.pop() } else { names.push(name) }
+  }
+
+  "/" + names.join("/")
+}
+
+fn restored(saved: SavedTarget) -> Target {
+  SavedTarget { label, folder, name, real_path } = saved
+  Target { label, folder: system.any_path(folder), name, real_path }
+}
+
+expect absolute(each("srv/api", "./srv//api/"), "/home") == "/home/srv/api"
+expect absolute("../link/../api", "/srv/old") == "/srv/link/../api"
+expect absolute(each(".", "../.."), "/") == "/"
