@@ -6,8 +6,8 @@ import io
 import sockets { SignalQueue }
 import system
 import unix { SignalKind }
-import ./options { NewRun }
-import ./record { Recorder }
+import ./options { NewRun, Resumption }
+import ./record { Amendment, Recorder, SavedRun }
 import ./report
 import ./rollout { Rollout }
 import ./runner { Job }
@@ -234,6 +234,29 @@ fn start(request: NewRun) -> ExitCode {
   run(Rollout.new(request.policy, targets.size), request.job, targets, recorder)
 }
 
+fn resume(request: Resumption) -> ExitCode {
+  var (saved, recorder) = record.resume(request.record)
+  var SavedRun { job, targets, rollout } = take saved
+  earlier = (rollout.policy, rollout.accepted.size)
+  rollout.change_limits(request.limits)
+  accepted = request.accepted.map(label => accept(edit rollout, targets, label))
+
+  // Nothing is saved until all of the request is known to be good.
+  if (rollout.policy, rollout.accepted.size) != earlier {
+    recorder.amend(Amendment { limits: request.limits, accepted })
+  }
+
+  run(rollout, job, targets, recorder)
+}
+
+// Returns the target's number.
+fn accept(edit rollout: Rollout, targets: [Target], label: Str) -> Int {
+  place = targets.find_where(each => each.label == label)
+    else target.refuse(label, "not a target of this run")
+  rollout.accept(place) catch e { target.refuse(label, e.reason) }
+  place
+}
+
 fn show(path: Path) -> ExitCode {
   claim never uses programs
   claim never uses files except [record.read]
@@ -250,6 +273,7 @@ fn main() -> u8 {
   exit = {
     match request {
       :start(new_run) => start(new_run)
+      :resume(resumption) => resume(resumption)
       :show(path) => show(path)
     }
   } catch e {

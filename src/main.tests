@@ -624,3 +624,189 @@ test "a file that can't be recorded to or shown is refused" {
     expect scenarios.read_file("notes") == "mine" and started_folders().is_empty()
   })
 }
+
+// Returns the exit code and the report.
+fn outcome_of(arguments: Str) -> (Int, Text) {
+  result = run_command(arguments)
+  (result.exit_code, result.stdout)
+}
+
+test "a run goes on from each halt, and its report covers all of it" {
+  var scripts = printing("ok ok skipped ok skipped busy ok ok ok skipped ok ok ok ok ok wiped")
+  scripts[5].code = 1
+  with_fleet(scripts, () => {
+    first = run_in("{twelve} m n o p", "--record run --first 1")
+    expect first.exit_code == 3
+    expect first.stdout == """
+      == 2 targets: exit 0
+         a b
+         stdout:
+         | ok
+
+      == 1 target: exit 0, unfamiliar
+         c
+         stdout, compared with the most common:
+         - ok
+         + skipped
+
+      == 13 targets: never started
+         d e f g h i j k l m n o p
+
+      Halted after 2 waves: 3 of 16 run, 0 failed (limit 0), 1 unfamiliar (limit 0).
+
+      """
+
+    second = """
+      == 4 targets: exit 0
+         a b d g
+         stdout:
+         | ok
+
+      == 2 targets: exit 0, accepted
+         c e
+         stdout, compared with the most common:
+         - ok
+         + skipped
+
+      == 1 target: exit 1
+         f
+         stdout, compared with the most common:
+         - ok
+         + busy
+
+      == 9 targets: never started
+         h i j k l m n o p
+
+      Halted after 3 waves: 7 of 16 run, 1 failed (limit 0), 0 unfamiliar (limit 0).
+
+      """
+    expect outcome_of("--resume run --accept c") == (3, second)
+
+    // A refused resume doesn't save its new limit.
+    expect outcome_of("--resume run --max-failures 1 --accept f") == (2, "")
+    expect outcome_of("--resume run") == (3, second)
+
+    last = """
+      == 11 targets: exit 0
+         a b d g h i k l m n o
+         stdout:
+         | ok
+
+      == 3 targets: exit 0, accepted
+         c e j
+         stdout, compared with the most common:
+         - ok
+         + skipped
+
+      == 1 target: exit 1
+         f
+         stdout, compared with the most common:
+         - ok
+         + busy
+
+      == 1 target: exit 0, unfamiliar
+         p
+         stdout, compared with the most common:
+         - ok
+         + wiped
+
+      Finished over a limit after 6 waves: 16 of 16 run, 1 failed (limit 1), 1 unfamiliar (limit 0).
+
+      """
+    expect outcome_of("--resume run --max-failures 1 --max-wave 4") == (1, last)
+    expect outcome_of("--show run") == (1, last)
+    expect started_folders().size == 16
+  })
+}
+
+test "accepting the results of a finished run makes it exit with 0" {
+  with_fleet(printing("ok ok skipped skipped skipped moved"), () => {
+    first = run_in("a b c d e f", "--record run --first 2")
+    expect first.exit_code == 1
+    expect first.stdout == """
+      == 3 targets: exit 0, unfamiliar
+         c d e
+         stdout:
+         | skipped
+
+      == 2 targets: exit 0
+         a b
+         stdout, compared with the most common:
+         - skipped
+         + ok
+
+      == 1 target: exit 0, unfamiliar
+         f
+         stdout, compared with the most common:
+         - skipped
+         + moved
+
+      Finished over a limit after 2 waves: 6 of 6 run, 0 failed (limit 0), 4 unfamiliar (limit 0).
+
+      """
+
+    accepted = """
+      == 3 targets: exit 0, accepted
+         c d e
+         stdout:
+         | skipped
+
+      == 2 targets: exit 0
+         a b
+         stdout, compared with the most common:
+         - skipped
+         + ok
+
+      == 1 target: exit 0, accepted
+         f
+         stdout, compared with the most common:
+         - skipped
+         + moved
+
+      Finished after 2 waves: 6 of 6 run, 0 failed (limit 0), 0 unfamiliar (limit 0).
+
+      """
+    expect outcome_of("--resume run --accept e --accept a --accept f") == (0, accepted)
+
+    saved = scenarios.read_file_bytes("run")
+    expect outcome_of("--resume run --accept a --accept c --max-failures 0") == (0, accepted)
+    expect scenarios.read_file_bytes("run") == saved
+  })
+}
+
+test "a resume that's refused launches nothing and saves nothing" {
+  with_fleet([ok(), Script {}, Script { code: 1 }], () => {
+    expect run_command("--record run {six} -- maintain").exit_code == 3
+    saved = scenarios.read_file_bytes("run")
+    resume = "--resume run --max-failures 1 --accept srv/b"
+    expect run_command("{resume} --accept srv/c")
+      == refusal("srv/c: a failure can't be accepted, so raise --max-failures instead")
+    expect run_command("{resume} --accept srv/d")
+      == refusal("srv/d: it never started, so it has no result to accept")
+    expect run_command("{resume} --accept b") == refusal("b: not a target of this run")
+    for rest in [
+      "srv/d",
+      "--",
+      "-- maintain",
+      "--first 3",
+      "--growth 2",
+      "--mask ok",
+      "--timeout 1s",
+      "--linger 2s",
+      "--keep 9",
+      "--record other",
+      "--show run",
+    ] {
+      expect run_command("{resume} {rest}").stderr.contains(" takes ")
+    }
+
+    for arguments in ["--show run", "srv/d -- maintain"] {
+      expect run_command("--accept srv/b {arguments}")
+        == refusal("--accept needs --resume (see --help)")
+    }
+
+    expect run_command("--resume other") == refusal("other: no such file or folder")
+    expect run_command("--resume srv/a/x") == refusal("srv/a/x: not a record of a run")
+    expect scenarios.read_file_bytes("run") == saved and started_folders().size == 3
+  })
+}

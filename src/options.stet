@@ -1,22 +1,24 @@
 // The command line.
 import cli
 import ./pattern { Pattern }
-import ./policy { Growth, Limit, Policy, WaveSize }
+import ./policy { Growth, Limit, NewLimits, Policy, WaveSize }
 import ./runner { Job }
 
 // Runs a command in many folders in widening waves, and folds matching results together.
 data Options {
-  first: WaveSize?,        // how many targets the first wave has, 3 by default
-  growth: Growth?,         // how many times larger each wave is than the last, 2 by default
-  max_wave: WaveSize?,     // the most targets in one wave
-  max_failures: Limit?,    // halt above this many failures, as 3 or 10%, 0 by default
-  max_unfamiliar: Limit?,  // halt above this many unfamiliar results, as 3 or 10%, 0 by default
-  masks: List<Text>,       // a variable part of the output, as 'took {number}ms'
-  timeout: Timeout?,       // stop a command that runs for longer, as 90s
-  linger: Linger?,         // how long to read from what a command leaves running, 2s by default
-  keep: Size?,             // how much of each stream to keep for the report, 1048576 by default
-  record: cli.File?,       // keep the run in a new file, so that it can be resumed
-  show: cli.File?,         // report on a recorded run, and launch nothing
+  first: WaveSize?,           // how many targets the first wave has, 3 by default
+  growth: Growth?,            // how many times larger each wave is than the last, 2 by default
+  max_wave: WaveSize?,        // the most targets in one wave
+  max_failures: Limit?,       // halt above this many failures, as 3 or 10%, 0 by default
+  max_unfamiliar: Limit?,     // halt above this many unfamiliar results, as 3 or 10%, 0 by default
+  masks: List<Text>,          // a variable part of the output, as 'took {number}ms'
+  timeout: Timeout?,          // stop a command that runs for longer, as 90s
+  linger: Linger?,            // how long to read from what a command leaves running, 2s by default
+  keep: Size?,                // how much of each stream to keep for the report, 1048576 by default
+  record: cli.File?,          // keep the run in a new file, so that it can be resumed
+  resume: cli.File?,          // go on with a recorded run's targets that never started
+  accept: List<cli.Setting>,  // with --resume, declare this target's result harmless
+  show: cli.File?,            // report on a recorded run, and launch nothing
   operands: List<Operand>,
 }
 
@@ -28,6 +30,7 @@ type Operand =
   | separator
 
 Options is cli.Cli {
+  accept as "--accept TARGET"
   keep as "--keep BYTES"
   masks as "--mask PATTERN"
   max_failures as "--max-failures LIMIT", max_unfamiliar as "--max-unfamiliar LIMIT"
@@ -47,13 +50,14 @@ fn Options.has_new_run(self) -> Bool {
     or @keep is not none
 }
 
-fn Options.has_limits(self) -> Bool {
-  @max_wave is not none or @max_failures is not none or @max_unfamiliar is not none
+fn Options.limits(self) -> NewLimits {
+  NewLimits { max_wave: @max_wave, max_failures: @max_failures, max_unfamiliar: @max_unfamiliar }
 }
 
 // What the user asked for.
-pub type Request = start(NewRun) | show(record: Path)
+pub type Request = start(NewRun) | resume(Resumption) | show(record: Path)
 pub data NewRun { folders: List<Path>, job: Job, policy: Policy, record: Path? }
+pub data Resumption { record: Path, limits: NewLimits, accepted: List<Text> }
 
 pub fn read() -> Request {
   // Each option that's parsed has its own effect on the run.
@@ -71,17 +75,44 @@ pub fn read() -> Request {
     }
   }
 
+  claim if succeeds and result is :resume(resumption) {
+    any cli.read<Options>(_, _, _, _, _) returned given {
+      resumption.limits.max_wave == given.max_wave
+        and resumption.limits.max_failures == given.max_failures
+        and resumption.limits.max_unfamiliar == given.max_unfamiliar
+    }
+  }
+
   options = cli.read<Options>("fanfold")
+  if options.resume is none and not options.accept.is_empty() {
+    fail cli.invalid("fanfold", "--accept needs --resume")
+  }
+
   if options.show is some(file) {
-    if options.has_new_run() or options.has_limits() {
+    if options.has_new_run() or options.limits() != NewLimits {} or options.resume is not none {
       fail cli.invalid("fanfold", "--show takes nothing else")
     }
 
     return :show(file.path())
   }
 
+  if options.resume is some(file) {
+    if options.has_new_run() {
+      fail cli.invalid(
+        "fanfold",
+        "--resume takes only --accept, --max-failures, --max-unfamiliar and --max-wave",
+      )
+    }
+
+    accepted = options.accept.map(word => folder_named(word).display())
+    return :resume(Resumption { record: file.path(), limits: options.limits(), accepted })
+  }
+
   :start(new_run(options))
 }
+
+// This tidies the spelling a little, so --accept has to use it too to find the same label.
+fn folder_named(word: cli.Setting) -> Path { "{word.setting()}" }
 
 fn new_run(options: Options) -> NewRun {
   var folders = List<Path>(), command = List<Text>(), is_in_command = false
@@ -89,7 +120,7 @@ fn new_run(options: Options) -> NewRun {
     match operand {
       :separator => is_in_command = true
       :word(word) if is_in_command => command.push(word.text())
-      :word(word) => folders.push("{word.setting()}")
+      :word(word) => folders.push(folder_named(word))
     }
   }
 
@@ -111,13 +142,9 @@ fn new_run(options: Options) -> NewRun {
       linger: options.linger else 2s,
       keep_bytes: options.keep else (1 << 20),
     },
-    policy: Policy {
-      first_wave: options.first else 3,
-      growth: options.growth else 2,
-      max_wave: options.max_wave,
-      max_failures: options.max_failures else :count(0),
-      max_unfamiliar: options.max_unfamiliar else :count(0),
-    },
+    policy: Policy { first_wave: options.first else 3, growth: options.growth else 2 }.with_limits(
+      options.limits()
+    ),
     record: options.record?.path(),
   }
 }

@@ -11,6 +11,22 @@ pub data Policy {
   max_unfamiliar: Limit = :count(0),
 }
 
+// What may be given again when a run is resumed.
+pub data NewLimits {
+  max_wave: WaveSize? = none,
+  max_failures: Limit? = none,
+  max_unfamiliar: Limit? = none,
+}
+
+pub fn Policy.with_limits(self, limits: NewLimits) -> Policy {
+  Policy {
+    ..self,
+    max_wave: limits.max_wave else @max_wave,
+    max_failures: limits.max_failures else @max_failures,
+    max_unfamiliar: limits.max_unfamiliar else @max_unfamiliar,
+  }
+}
+
 // Returns the size of the wave that follows one of `previous` targets, which is 0 at the start.
 pub fn Policy.wave_size(self, previous: Size, remaining: Size) -> Size {
   spec wanted = if previous == 0 { @first_wave } else { previous * @growth }

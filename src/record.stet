@@ -5,7 +5,7 @@ import io
 import system
 import ./journal { Journal }
 import ./outcome { Outcome }
-import ./policy { Policy }
+import ./policy { NewLimits, Policy }
 import ./rollout { Rollout }
 import ./runner { Job }
 import ./target { Target }
@@ -15,7 +15,10 @@ data Beginning { job: Job, policy: Policy, targets: List<SavedTarget> }
 // A Target, with a folder that doesn't depend on the working directory.
 data SavedTarget { label: Text, folder: Text, name: Text, real_path: Text }
 
-type Event = wave_began(size: Size) | wave_ended(results: List<SavedResult>)
+type Event = wave_began(size: Size) | wave_ended(results: List<SavedResult>) | amended(Amendment)
+
+// What a resume changed. Targets are numbered from 0.
+pub data Amendment { limits: NewLimits, accepted: List<Int> }
 
 // An outcome is written out just once. They're numbered from 0, in the order that they appear.
 type SavedResult = first(Outcome) | again(number: Size)
@@ -41,6 +44,17 @@ pub fn Recorder.create(path: Path, job: Job, policy: Policy, targets: [Target]) 
   beginning = Beginning { job, policy, targets: targets.map(each => saved_form(each)) }
   Recorder { journal: naming(path, () => journal.create(path, bytes.encode(beginning))) }
 }
+
+// Nobody else can resume or show the run until the recorder is dropped.
+pub fn resume(path: Path) -> (SavedRun, Recorder) {
+  naming(path, () => {
+    (file, contents) = journal.open(path)
+    (saved, numbers) = replay(contents)
+    (saved, Recorder { journal: file, numbers })
+  })
+}
+
+pub fn Recorder.amend(edit self, amendment: Amendment) { @add(:amended(amendment)) }
 
 // Returns whether the wave may start, which is only once a kill can't make its targets look new.
 pub fn Recorder.begin_wave(edit self, size: Size) -> Bool {
@@ -102,6 +116,12 @@ fn replay(contents: [u8]) -> (SavedRun, Map<Outcome, Size>) {
         rollout.judge(outcomes)
       }
       :wave_ended(_) => {}
+      :amended(amendment) => {
+        rollout.change_limits(amendment.limits)
+        for place in amendment.accepted {
+          rollout.accept(place) catch _ { fail journal.Problem.damaged }
+        }
+      }
     }
   }
 

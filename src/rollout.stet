@@ -1,7 +1,7 @@
 // The state of a run: which targets go next, and whether any may.
 import ./groups { Groups }
 import ./outcome { Outcome }
-import ./policy { Policy }
+import ./policy { NewLimits, Policy }
 
 // The targets from `start` up to, but not including, `end`. Waves are numbered from 1.
 pub data Wave { number: Size, start: Size, end: Size } where start < end
@@ -118,6 +118,12 @@ pub fn Rollout.judge(edit self, wave: [Outcome]) {
   @groups.add_all(wave)
   @waves_judged += 1
   if not wave.is_empty() { @last_wave_size = wave.size }
+}
+
+pub fn Rollout.change_limits(edit self, limits: NewLimits) {
+  claim identical(self, Rollout { ..old self, policy: (old @policy).with_limits(limits) })
+
+  @policy = @policy.with_limits(limits)
 }
 
 pub table Unacceptable | reason: Str {
