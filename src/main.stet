@@ -1,7 +1,9 @@
 // fanfold [OPTIONS] FOLDER... -- COMMAND [ARGUMENT...]
+// fanfold --record FILE [OPTIONS] FOLDER... -- COMMAND [ARGUMENT...]
+// fanfold --resume FILE [--accept TARGET]... [OPTIONS]
+// fanfold --show FILE
 //
 // Runs the command in each folder, in widening waves, and folds matching results together.
-import cli
 import io
 import sockets { SignalQueue }
 import system
@@ -269,7 +271,7 @@ fn show(path: Path) -> ExitCode {
 }
 
 fn main() -> u8 {
-  request = options.read() catch e { return cli.report(e) }
+  request = options.read() catch e { return options.report(e) }
   exit = {
     match request {
       :start(new_run) => start(new_run)

@@ -810,3 +810,13 @@ test "a resume that's refused launches nothing and saves nothing" {
     expect scenarios.read_file_bytes("run") == saved and started_folders().size == 3
   })
 }
+
+test "the help shows each form, and the options" {
+  with_fleet([], () => {
+    (exit_code, help) = outcome_of("--help")
+    expect exit_code == 0 and help.count("usage:") == 1
+    expect help.contains("fanfold --record FILE [OPTIONS] FOLDER... -- COMMAND [ARGUMENT...]\n")
+    expect help.contains("fanfold --resume FILE [--accept TARGET]... [OPTIONS]\n")
+    expect help.contains("fanfold --show FILE\n") and help.contains("\n  --growth N ")
+  })
+}

@@ -31,6 +31,7 @@ type Operand =
 
 Options is cli.Cli {
   accept as "--accept TARGET"
+  record as "--record FILE", resume as "--resume FILE", show as "--show FILE"
   keep as "--keep BYTES"
   masks as "--mask PATTERN"
   max_failures as "--max-failures LIMIT", max_unfamiliar as "--max-unfamiliar LIMIT"
@@ -83,7 +84,7 @@ pub fn read() -> Request {
     }
   }
 
-  options = cli.read<Options>("fanfold")
+  options = cli.read<Options>("fanfold", prints_help: false)
   if options.resume is none and not options.accept.is_empty() {
     fail cli.invalid("fanfold", "--accept needs --resume")
   }
@@ -109,6 +110,22 @@ pub fn read() -> Request {
   }
 
   :start(new_run(options))
+}
+
+// Prints the help or the mistake that `read` failed with, and returns the exit code.
+pub fn report(stop: cli.Error) -> u8 {
+  if stop.reason is not :help { return cli.report(stop) }
+
+  // std/cli's first line knows of only one form.
+  Console.print("""
+    usage: fanfold [OPTIONS] FOLDER... -- COMMAND [ARGUMENT...]
+           fanfold --record FILE [OPTIONS] FOLDER... -- COMMAND [ARGUMENT...]
+           fanfold --resume FILE [--accept TARGET]... [OPTIONS]
+           fanfold --show FILE
+    """)
+  for line in stop.help[1..] { Console.print("{line}") }
+  Console.print("With --resume, OPTIONS are --max-failures, --max-unfamiliar and --max-wave.")
+  0
 }
 
 // This tidies the spelling a little, so --accept has to use it too to find the same label.
