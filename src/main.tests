@@ -4,7 +4,7 @@ import net
 import sim
 import tasks
 import server/scenarios { CommandResult, HostProcess, run_command, start_command }
-import ./model { Listed, Plan, Seconds }
+import ./model { Expected, Listed, Plan, Resumes, Seconds }
 
 with scenarios
 
@@ -42,9 +42,9 @@ fn run_in(folders: Str, options: Str) -> CommandResult {
   run_command("{options} {folders} -- maintain")
 }
 
-// Returns the folder of each command that has been started, in order.
+// Returns the folder of each command that has been started, in order. A resume gives full paths.
 fn started_folders() -> List<Text> {
-  Exec.start_settings.filter_map(start => start.folder.map(folder => folder.display()))
+  Exec.start_settings.filter_map(start => copy (try start.folder).display().trim_prefix("/here/"))
 }
 
 fn wait_for_first_launch(process: HostProcess) {
@@ -428,15 +428,34 @@ fn lists_in(report: Str) -> List<Listed> {
   lists
 }
 
+fn expect_match(result: CommandResult, expected: Expected) {
+  expect lists_in(result.stdout) == expected.lists
+  expect result.stdout.ends_with("\n\n{expected.last_line}\n")
+  expect result.stderr == expected.progress
+  expect result.exit_code == expected.exit_code
+  expect started_folders() == expected.started
+}
+
 test "a whole run matches a simple model" (plan: Plan) {
-  expected = plan.expected()
+  with_plan(plan, () => expect_match(run_command(plan.command_line()), plan.expected()))
+}
+
+test "a recorded run and its resumes match a simple model" (plan: Plan, resumes: Resumes) {
   with_plan(plan, () => {
-    result = run_command(plan.command_line())
-    expect lists_in(result.stdout) == expected.lists
-    expect result.stdout.ends_with("\n\n{expected.last_line}\n")
-    expect result.stderr == expected.progress
-    expect result.exit_code == expected.exit_code
-    expect started_folders() == expected.started
+    var run = model.Run.new(plan), latest = run_command("--record run {plan.command_line()}")
+    expect_match(latest, run.go_on())
+    for resume in resumes {
+      saved = scenarios.read_file_bytes("run")
+      result = run_command("--resume run {run.options_for(resume)}")
+      if run.resume(resume) is some(expected) {
+        expect_match(result, expected)
+        latest = result
+      } else {
+        expect result.exit_code == 2 and scenarios.read_file_bytes("run") == saved
+      }
+
+      expect run_command("--show run") == CommandResult { ..latest, stderr: "" }
+    }
   })
 }
 
@@ -475,19 +494,22 @@ test "a signal at any time ends the run, and every target is accounted for" (
   })
 }
 
-test "every target is accounted for when launches fail and commands are killed" {
-  plan = Plan {
+fn six_healthy_targets() -> Plan {
+  Plan {
     target_count: 6,
     usual_stdout: :updated,
     oddities: [],
     first: 2,
     growth: 2,
     max_wave: none,
-    max_failures: each(:zero, :all),
+    max_failures: :zero,
     max_unfamiliar: :zero,
     masks_times: false,
   }
+}
 
+test "every target is accounted for when launches fail and commands are killed" {
+  plan = Plan { ..six_healthy_targets(), max_failures: each(:zero, :all) }
   with_plan(plan, () => {
     result = simulate(() => run_command(plan.command_line()))
 
@@ -502,6 +524,77 @@ test "every target is accounted for when launches fail and commands are killed" 
     } else {
       expect_each_accounted_for(plan, report)
     }
+  })
+}
+
+// However the run has gone, its record opens and is true, and the run can be finished.
+fn expect_record_holds(plan: Plan) {
+  shown = run_command("--show run")
+  expect shown.exit_code is 0 | 1 | 3
+  expect_each_accounted_for(plan, shown.stdout)
+
+  finished = run_command("--resume run --max-failures 100% --max-unfamiliar 100%")
+  expect finished.exit_code is 0 | 1
+  expect_each_accounted_for(plan, finished.stdout)
+  for list in lists_in(finished.stdout) {
+    if list.heading.contains(": exit 0") {
+      expect list.targets.all(name => started_folders().has(name))
+    }
+  }
+}
+
+test "a run that's stopped by any signal at any time can be resumed" (
+  plan: Plan,
+  is_killed: Bool,
+  seconds: Seconds,
+  milliseconds: u8,
+) {
+  with_plan(plan, () => {
+    process = start_command("--record run {plan.command_line()}")
+    wait_for_first_launch(process)
+    _ = tasks.sleep(1s * seconds + 1ms * Int(milliseconds))
+    process.signal(if is_killed { :kill } else { :int })
+    expect process.wait_for_exit(10s) is not none
+    if not is_killed {
+      expect lists_in(run_command("--show run").stdout) == lists_in(process.stdout())
+    }
+
+    expect_record_holds(plan)
+  })
+}
+
+test "a record holds through kills, power cuts and a failing disk" {
+  plan = six_healthy_targets()
+  with_plan(plan, () => {
+    result = simulate(() => run_command("--record run {plan.command_line()}"))
+    scenarios.power_loss()
+    if scenarios.read_file_bytes("run") is none {
+      expect started_folders().is_empty()
+      return
+    }
+
+    shown = run_command("--show run").stdout
+    if result.stderr.contains("wave 2: starting") {
+      expect shown.contains(": exit 0\n   svc-0 svc-1")
+    }
+
+    if result.exit_code is 0 | 1 | 3 { expect shown == result.stdout }
+    expect_record_holds(plan)
+  })
+}
+
+test "two resumes at once never repeat a target, whatever fails" {
+  odd = model.Oddity { place: 1, behavior: model.Behavior { stdout: :current, stderr: none } }
+  plan = Plan { ..six_healthy_targets(), oddities: [odd], max_wave: 2 }
+  with_plan(plan, () => {
+    expect run_command("--record run {plan.command_line()}").exit_code == 3
+    simulate(() => {
+      _ = tasks.map_index(2, _ => run_command("--resume run --accept svc-1"))
+    })
+
+    scenarios.power_loss()
+    expect run_command("--show run").stdout.contains(": exit 0\n   svc-0")
+    expect_record_holds(plan)
   })
 }
 

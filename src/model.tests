@@ -111,42 +111,114 @@ pub data Expected {
   exit_code: Int,
 }
 
-pub fn Plan.expected(self) -> Expected {
-  results = List.filled_by(@target_count, target => @result_of(target))
-  var run = 0, waves = 0, wanted: Int = @first, failures = 0, unfamiliar = 0, is_within = true
-  var progress = "", totals = "", familiar: Result? = none
-  while run < results.size and is_within {
-    wave = results[run..].first_items(min(wanted, @max_wave else wanted))
-    failures += wave.count(result => result.heading != "exit 0")
-    successes = wave.filter(result => result.heading == "exit 0")
-    if familiar is none { familiar = most_common(successes) }
-    unfamiliar += successes.count(result => result != familiar)
-    run += wave.size
-    waves += 1
-    wanted = wave.size * @growth
-    is_within = @max_failures.allows(failures, run) and @max_unfamiliar.allows(unfamiliar, run)
+// One --resume. Each number in `accepts` picks one of the targets that have run, or the next.
+pub data Resume {
+  accepts: Accepts,
+  max_wave: WaveSize?,
+  max_failures: Limit?,
+  max_unfamiliar: Limit?,
+}
 
-    totals = "{run} of {results.size} run, {failures} failed (limit {@max_failures.written()}), "
-      + "{unfamiliar} unfamiliar (limit {@max_unfamiliar.written()})"
-    progress.add("wave {waves}: starting {wave.size.with_noun("target")}\nwave {waves}: {totals}\n")
+pub type Accepts = List<u8> where it.size <= 3
+pub type Resumes = List<Resume> where 1 <= it.size <= 4
+
+// A run as it stands. Its plan has the latest limits.
+pub type Run {
+  plan: Plan,
+  results: List<Result> = [],
+  wave_sizes: List<Int> = [],
+  familiar: Result? = none,
+  accepted: List<Result> = [],
+}
+
+pub fn Run.new(plan: Plan) -> Run { Run { plan } }
+
+pub fn Plan.expected(self) -> Expected {
+  var run = Run.new(self)
+  run.go_on()
+}
+
+fn Run.heading_of(self, result: Result) -> Text {
+  if result.heading != "exit 0" or result == @familiar { return result.heading }
+  if @accepted.has(result) { "exit 0, accepted" } else { "exit 0, unfamiliar" }
+}
+
+fn Run.failures(self) -> Int { @results.count(result => result.heading != "exit 0") }
+
+fn Run.unfamiliar(self) -> Int {
+  @results.count(result => @heading_of(result) == "exit 0, unfamiliar")
+}
+
+fn Run.is_within(self) -> Bool {
+  @plan.max_failures.allows(@failures(), @results.size)
+    and @plan.max_unfamiliar.allows(@unfamiliar(), @results.size)
+}
+
+fn Run.totals(self) -> Text {
+  "{@results.size} of {@plan.target_count} run, "
+    + "{@failures()} failed (limit {@plan.max_failures.written()}), "
+    + "{@unfamiliar()} unfamiliar (limit {@plan.max_unfamiliar.written()})"
+}
+
+pub fn Run.go_on(edit self) -> Expected {
+  var progress = ""
+  while @results.size < @plan.target_count and @is_within() {
+    wanted = if @wave_sizes.last() is some(size) { size * @plan.growth } else { Int(@plan.first) }
+    size = min(min(wanted, @plan.max_wave else wanted), @plan.target_count - @results.size)
+    wave = List.filled_by(size, place => @plan.result_of(@results.size + place))
+    if @familiar is none {
+      @familiar = most_common(wave.filter(each => each.heading == "exit 0"))
+    }
+
+    @results.extend(wave)
+    @wave_sizes.push(size)
+    progress.add("wave {@wave_sizes.size}: starting {size.with_noun("target")}\n")
+    progress.add("wave {@wave_sizes.size}: {@totals()}\n")
   }
 
-  is_halted = run < results.size
+  is_halted = @results.size < @plan.target_count
   ending = if is_halted {
     "Halted"
-  } else if is_within {
+  } else if @is_within() {
     "Finished"
   } else {
     "Finished over a limit"
   }
 
   Expected {
-    started: List.filled_by(run, target => name_of(target)),
+    started: List.filled_by(@results.size, target => name_of(target)),
     progress,
-    lists: lists_of(results, run, familiar),
-    last_line: "{ending} after {waves.with_noun("wave")}: {totals}.",
-    exit_code: if is_halted { 3 } else if failures == 0 and is_within { 0 } else { 1 },
+    lists: @lists(),
+    last_line: "{ending} after {@wave_sizes.size.with_noun("wave")}: {@totals()}.",
+    exit_code: if is_halted { 3 } else if @failures() == 0 and @is_within() { 0 } else { 1 },
   }
+}
+
+fn Run.named_by(self, resume: Resume) -> List<Int> {
+  resume.accepts.map(pick => Int(pick) % (@results.size + 1))
+}
+
+pub fn Run.options_for(self, resume: Resume) -> Text {
+  var line = ""
+  for target in @named_by(resume) { line.add(" --accept {name_of(target)}") }
+  if resume.max_wave is some(most) { line.add(" --max-wave {most}") }
+  if resume.max_failures is some(limit) { line.add(" --max-failures {limit.written()}") }
+  if resume.max_unfamiliar is some(limit) { line.add(" --max-unfamiliar {limit.written()}") }
+  line
+}
+
+// Returns none if it's refused.
+pub fn Run.resume(edit self, resume: Resume) -> Expected? {
+  named = @named_by(resume)
+  if named.any(target => target == @results.size or @results[target].heading != "exit 0") {
+    return none
+  }
+
+  for target in named { @accepted.push(@results[target]) }
+  @plan.max_wave = resume.max_wave else @plan.max_wave
+  @plan.max_failures = resume.max_failures else @plan.max_failures
+  @plan.max_unfamiliar = resume.max_unfamiliar else @plan.max_unfamiliar
+  @go_on()
 }
 
 // Of several that tie, this is the earliest.
@@ -156,23 +228,23 @@ fn most_common(results: [Result]) -> Result? {
 }
 
 // Larger groups come first, and of two that tie, the one that appeared first.
-fn lists_of(results: [Result], run: Int, familiar: Result?) -> List<Listed> {
+fn Run.lists(self) -> List<Listed> {
+  run = @results.size
   var lists = List<Listed>()
   for size in reverse 1..=run {
-    for first, result in results[..run] {
+    for first, result in @results {
       var alike = List<Text>()
       for other in 0..run {
-        if results[other] == result { alike.push(name_of(other)) }
+        if @results[other] == result { alike.push(name_of(other)) }
       }
 
       if alike.size == size and alike[0] == name_of(first) {
-        is_unfamiliar = result.heading == "exit 0" and result != familiar
-        lists.push(list(if is_unfamiliar { "exit 0, unfamiliar" } else { result.heading }, alike))
+        lists.push(list(@heading_of(result), alike))
       }
     }
   }
 
-  waiting = List.filled_by(results.size - run, later => name_of(run + later))
+  waiting = List.filled_by(@plan.target_count - run, later => name_of(run + later))
   if not waiting.is_empty() { lists.push(list("never started", waiting)) }
   lists
 }
