@@ -66,8 +66,13 @@ pub fn create(path: Path, contents: [u8]) -> Journal {
   header = Header { contents_size: 0, checksum: 0 }.extended(contents)
   io.save_new_private(path, concat([header.encode(), contents]))
 
+  (journal, _) = open(path) catch io.Error(e) {
+    // On a disk with no locks, say, a refused run shouldn't leave its name taken.
+    io.remove(path)
+    fail e
+  }
+
   // Another process may have opened it first, and gone on with the run.
-  (journal, _) = open(path)
   if journal.header != header { fail Problem.in_use }
   journal
 }

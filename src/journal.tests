@@ -1,5 +1,6 @@
 import file_details
 import system { FakeDisk }
+import tasks
 
 with Fs, Disk, FileInfo, FileControl = FakeDisk.new()
 
@@ -26,6 +27,28 @@ test "a name that's taken is left alone" {
   expect create("run", "one") fails io.Error { reason: :exists, .. }
   expect read("run") fails Problem.not_a_record
   expect Fs.files["run"] == "notes".bytes
+}
+
+test "a journal that can't be locked isn't made" {
+  FileControl.flock.answer_next(:failed(:unsupported))
+  expect create("run", "one") fails io.Error { reason: :unsupported, .. }
+  expect not io.exists("run")
+}
+
+test "a writer waits for a reader" {
+  make_journal()
+  reader = io.open("run")
+  reader.lock(shared: true)
+  _ = tasks.all(
+    () => add_to_journal("!"),
+    () => {
+      _ = tasks.sleep(1s)
+      expect read("run") == "one two".bytes
+      reader.unlock()
+    },
+  )
+
+  expect read("run") == "one two!".bytes
 }
 
 test "a writer keeps out everyone else, under any name, until it's done" {
