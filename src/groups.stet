@@ -48,6 +48,8 @@ pub fn Groups.outcome_of(self, target: Int) -> Outcome? {
   claim result == @outcomes.get(target)
 
   for outcome, targets in @members {
+    invariant if @outcomes.get(target) is some(own) { _rest.has(own) }
+
     if targets.has(target) { return outcome }
   }
 

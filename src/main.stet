@@ -8,6 +8,7 @@ import io
 import sockets { SignalQueue }
 import system
 import unix { SignalKind }
+import ./journal { Journal }
 import ./options { NewRun, Resumption }
 import ./record { Amendment, Recorder, SavedRun }
 import ./report
@@ -19,24 +20,49 @@ import ./target { Target }
 claim never uses programs except [runner.run_wave]
 claim never uses runner.run_wave except [roll_out]
 
-// There's one rollout, and it follows the policy on the command line.
-claim before roll_out(rollout, _, _, _, _) {
-  roll_out never called
-    and rollout.judged() == 0
-    and any options.read() returned :start(request) { rollout.policy == request.policy }
-}
-
-// Its targets are the folders on the command line.
-claim before roll_out(_, _, targets, _, _) {
-  any options.read() returned :start(request) {
-    targets.size == request.folders.size
-      and every index, each in targets { identical(each.folder, request.folders[index]) }
+// There's one rollout, and it's the one that the command line asks for.
+claim before roll_out(rollout, job, targets, recorder, _) {
+  roll_out never called and any options.read() returned request {
+    match request {
+      :start(new_run) => is_start_of(new_run, rollout, job, targets, recorder)
+      :resume(resumption) => is_resume_of(resumption, rollout, job, targets, recorder)
+      :show(_) => false
+    }
   }
 }
 
-// Every wave runs the job on the command line.
-claim before runner.run_wave(job, _, _) {
-  any options.read() returned :start(request) { identical(job, request.job) }
+// A new run has the policy, the job and the folders on the command line.
+spec fn is_start_of(
+  request: NewRun,
+  rollout: Rollout,
+  job: Job,
+  targets: [Target],
+  recorder: Recorder,
+) -> Bool {
+  rollout.judged() == 0
+    and rollout.accepted.is_empty()
+    and rollout.policy == request.policy
+    and identical(job, request.job)
+    and recorder.is_on() == (request.record is not none)
+    and targets.size == request.folders.size
+    and every index, each in targets { identical(each.folder, request.folders[index]) }
+}
+
+// A resume has the saved job, targets and results, with the limits on the command line.
+spec fn is_resume_of(
+  request: Resumption,
+  rollout: Rollout,
+  job: Job,
+  targets: [Target],
+  recorder: Recorder,
+) -> Bool {
+  recorder.is_on() and any record.resume(path) returned (saved, _) {
+    identical(path, request.record)
+      and identical(job, saved.job)
+      and identical(targets, saved.targets)
+      and rollout.continues(saved.rollout)
+      and rollout.policy == saved.rollout.policy.with_limits(request.limits)
+  }
 }
 
 table ExitCode       | code: u8 {
@@ -73,6 +99,26 @@ fn roll_out(
     last runner.run_wave(_, _, _) returned ended and ended.outcomes == outcomes
   }
 
+  claim before runner.run_wave(launched, _, _) { identical(launched, job) }
+
+  // Each wave is in the record before it starts, and none starts once an update has failed.
+  claim before runner.run_wave(_, starting, _) {
+    Recorder.begin_wave.calls.size == runner.run_wave.calls.size + 1
+      and last Recorder.begin_wave(begun, size) returned true
+      and size == starting.size
+      and begun.is_on() == old recorder.is_on()
+  }
+
+  claim before runner.run_wave(_, _, _) { Journal.add never failed and old recorder.error is none }
+
+  // Its own outcomes follow it there, so only targets that weren't launched are left to resume.
+  claim before Recorder.end_wave(_, outcomes) {
+    last runner.run_wave(_, _, _) returned ended and ended.outcomes == outcomes
+  }
+
+  claim Recorder.end_wave.calls.size == runner.run_wave.calls.size
+  claim (recorder.error is none) == (old recorder.error is none and Journal.add never failed)
+
   // The targets that start are the ones that the rollout has just offered.
   claim before runner.run_wave(_, starting, _) {
     last Rollout.next_wave(_) returned some(wave)
@@ -102,6 +148,9 @@ fn roll_out(
   }
 
   while rollout.next_wave() is some(wave) {
+    invariant recorder.is_on() == old recorder.is_on()
+    invariant (recorder.error is none) == (old recorder.error is none and Journal.add never failed)
+
     if not recorder.begin_wave(wave.size()) { break }
     io.print_error("wave {wave.number}: starting {wave.size().with_noun("target")}")
     ended = runner.run_wave(job, targets[wave.start..wave.end], signals)
@@ -172,6 +221,12 @@ fn run(take rollout: Rollout, job: Job, targets: [Target], take recorder: Record
     has_ended_as(reported) and identical(listed, targets)
   }
 
+  claim if recorder.error is none and Journal.add never failed {
+    last conclude returned exit and result == exit
+  } else {
+    result.code == 5
+  }
+
   sockets.receive_signals(stop_signals, signals => {
     interruption = roll_out(edit rollout, job, targets, edit recorder, signals)
     if recorder.error is some(e) {
@@ -237,11 +292,18 @@ fn start(request: NewRun) -> ExitCode {
 }
 
 fn resume(request: Resumption) -> ExitCode {
+  claim before run(rollout, job, targets, recorder) {
+    is_resume_of(request, rollout, job, targets, recorder)
+  }
+
+  // A refusal launches nothing and saves nothing.
+  claim if fails { run never called and Journal.add never called }
+
   var (saved, recorder) = record.resume(request.record)
   var SavedRun { job, targets, rollout } = take saved
   earlier = (rollout.policy, rollout.accepted.size)
   rollout.change_limits(request.limits)
-  accepted = request.accepted.map(label => accept(edit rollout, targets, label))
+  accepted = accept_all(edit rollout, targets, request.accepted)
 
   // Nothing is saved until all of the request is known to be good.
   if (rollout.policy, rollout.accepted.size) != earlier {
@@ -251,17 +313,37 @@ fn resume(request: Resumption) -> ExitCode {
   run(rollout, job, targets, recorder)
 }
 
-// Returns the target's number.
-fn accept(edit rollout: Rollout, targets: [Target], label: Str) -> Int {
-  place = targets.find_where(each => each.label == label)
-    else target.refuse(label, "not a target of this run")
-  rollout.accept(place) catch e { target.refuse(label, e.reason) }
-  place
+// Accepts the results of the targets with these labels, and returns those targets' numbers.
+fn accept_all(edit rollout: Rollout, targets: [Target], labels: [Text]) -> List<Int> {
+  claim rollout.continues(old rollout) and rollout.policy == old rollout.policy
+
+  // No result is accepted unless the user has named a target that had it.
+  claim every outcome in rollout.accepted {
+    (old rollout.accepted).has(outcome) or any place, each in targets {
+      labels.has(each.label) and rollout.groups.outcomes.get(place) == outcome
+    }
+  }
+
+  var places = List<Int>()
+  for label in labels {
+    place = targets.find_where(each => each.label == label)
+      else target.refuse(label, "not a target of this run")
+    rollout.accept(place) catch e { target.refuse(label, e.reason) }
+    places.push(place)
+  }
+
+  places
 }
 
 fn show(path: Path) -> ExitCode {
   claim never uses programs
   claim never uses files except [record.read]
+
+  claim before conclude(reported, listed, _, _) {
+    last record.read(_) returned saved
+      and identical(reported, saved.rollout)
+      and identical(listed, saved.targets)
+  }
 
   saved = record.read(path)
   sockets.receive_signals(
@@ -271,6 +353,20 @@ fn show(path: Path) -> ExitCode {
 }
 
 fn main() -> u8 {
+  claim every run(_, _, _, _) returned exit { result == exit.code }
+  claim every show(_) returned exit { result == exit.code }
+
+  // Once the command line is read, either it's carried out, or it's refused with exit 2.
+  claim not options.read returned _
+    or run returned _
+    or show returned _
+    or (result == 2 and run never called and Journal.add never called)
+
+  // A run with no record is refused only for a folder.
+  claim not options.read returned :start(NewRun { record: none, .. })
+    or run returned _
+    or not target.resolve_all returned _
+
   request = options.read() catch e { return options.report(e) }
   exit = {
     match request {

@@ -38,6 +38,8 @@ pub type Recorder {
   pub readonly error: io.Error? = none,
 }
 
+pub spec fn Recorder.is_on(self) -> Bool { @journal is not none }
+
 pub fn Recorder.off() -> Recorder { Recorder { journal: none } }
 
 pub fn Recorder.create(path: Path, job: Job, policy: Policy, targets: [Target]) -> Recorder {
@@ -47,17 +49,25 @@ pub fn Recorder.create(path: Path, job: Job, policy: Policy, targets: [Target]) 
 
 // Nobody else can resume or show the run until the recorder is dropped.
 pub fn resume(path: Path) -> (SavedRun, Recorder) {
-  naming(path, () => {
-    (file, contents) = journal.open(path)
-    (saved, numbers) = replay(contents)
-    (saved, Recorder { journal: file, numbers })
+  claim if succeeds { result.1.is_on() }
+
+  (file, (saved, numbers)) = naming(path, () => {
+    (opened, contents) = journal.open(path)
+    (opened, parse(contents))
   })
+
+  (saved, Recorder { journal: file, numbers })
 }
 
 pub fn Recorder.amend(edit self, amendment: Amendment) { @add(:amended(amendment)) }
 
 // Returns whether the wave may start, which is only once a kill can't make its targets look new.
 pub fn Recorder.begin_wave(edit self, size: Size) -> Bool {
+  claim if result and @is_on() {
+    last Journal.add(_, added) returned _
+      and bytes.try_decode<Event>(added) == Event.wave_began(size)
+  }
+
   @add(:wave_began(size))
   @error is none
 }
@@ -79,12 +89,14 @@ pub fn Recorder.end_wave(edit self, outcomes: [Outcome]) {
 }
 
 fn Recorder.add(edit self, event: Event) {
+  claim @is_on() == old @is_on()
+
   if @error is not none { return }
   edit file = @journal else return
   file.add(bytes.encode(event)) catch e { @error = e }
 }
 
-pub fn read(path: Path) -> SavedRun { naming(path, () => replay(journal.read(path)).0) }
+pub fn read(path: Path) -> SavedRun { naming(path, () => parse(journal.read(path)).0) }
 
 // Puts the file's name in the message, if it's refused.
 fn naming<T: Owned>(path: Path, use: fn() -> T fails journal.Problem | io.Error) -> T {
@@ -92,7 +104,7 @@ fn naming<T: Owned>(path: Path, use: fn() -> T fails journal.Problem | io.Error)
 }
 
 // Also returns the number of each outcome.
-fn replay(contents: [u8]) -> (SavedRun, Map<Outcome, Size>) {
+fn parse(contents: [u8]) -> (SavedRun, Map<Outcome, Size>) {
   var at = 0
   beginning = bytes.try_decode_at<Beginning>(contents, edit at) else fail journal.Problem.damaged
   var events = List<Event>()
@@ -100,9 +112,31 @@ fn replay(contents: [u8]) -> (SavedRun, Map<Outcome, Size>) {
     events.push(bytes.try_decode_at<Event>(contents, edit at) else fail journal.Problem.damaged)
   }
 
-  var rollout = Rollout.new(beginning.policy, beginning.targets.size)
   var numbers = Map<Outcome, Size>()
+  rollout = replay(beginning, events, edit numbers)
+  targets = beginning.targets.map(each => restored(each))
+  (SavedRun { job: beginning.job, targets, rollout }, numbers)
+}
+
+// How many targets the event at `index` may have launched.
+spec fn launched_by(events: [Event], index: Int) -> Int {
+  match (events.get(index), events.get(index + 1)) {
+    (some(:wave_began(_)), some(:wave_ended(results))) => results.size
+    (some(:wave_began(size)), _) => size
+    else => 0
+  }
+}
+
+fn replay(beginning: Beginning, events: [Event], edit numbers: Map<Outcome, Size>) -> Rollout {
+  // The next wave begins just after the last target that may have been launched.
+  claim if succeeds {
+    result.judged() == range_list(0, events.size).sum(index => launched_by(events, index))
+  }
+
+  var rollout = Rollout.new(beginning.policy, beginning.targets.size)
   for index, event in events {
+    invariant rollout.judged() == range_list(0, index).sum(each => launched_by(events, each))
+
     match event {
       :wave_began(size) => {
         if size > rollout.target_count - rollout.judged() { fail journal.Problem.damaged }
@@ -113,6 +147,7 @@ fn replay(contents: [u8]) -> (SavedRun, Map<Outcome, Size>) {
         }
 
         if outcomes.size > size { fail journal.Problem.damaged }
+        prove outcomes.size == launched_by(events, index)
         rollout.judge(outcomes)
       }
       :wave_ended(_) => {}
@@ -125,11 +160,12 @@ fn replay(contents: [u8]) -> (SavedRun, Map<Outcome, Size>) {
     }
   }
 
-  targets = beginning.targets.map(each => restored(each))
-  (SavedRun { job: beginning.job, targets, rollout }, numbers)
+  rollout
 }
 
 fn outcomes_of(results: [SavedResult], edit numbers: Map<Outcome, Size>) -> List<Outcome> {
+  claim if succeeds { result.size == results.size }
+
   var outcomes = List<Outcome>()
   for result in results {
     match result {

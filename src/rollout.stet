@@ -113,11 +113,23 @@ pub fn Rollout.judge(edit self, wave: [Outcome]) {
   }
 
   if @familiar is none { @familiar = most_common_success(wave) }
-  @unfamiliar += wave.count(outcome => @is_unfamiliar(outcome))
+  @unfamiliar += wave.count(outcome => {
+    outcome.is_success() and outcome != @familiar and not @accepted.has(outcome)
+  })
+
   @failures += wave.count(outcome => not outcome.is_success())
   @groups.add_all(wave)
   @waves_judged += 1
   if not wave.is_empty() { @last_wave_size = wave.size }
+}
+
+// Whether this differs from `earlier` only in its policy and in what's accepted.
+pub spec fn Rollout.continues(self, earlier: Rollout) -> Bool {
+  identical(@groups, earlier.groups)
+    and @target_count == earlier.target_count
+    and @waves_judged == earlier.waves_judged
+    and @last_wave_size == earlier.last_wave_size
+    and @familiar == earlier.familiar
 }
 
 pub fn Rollout.change_limits(edit self, limits: NewLimits) {
