@@ -71,9 +71,10 @@ None.
   run follows the same links, and finds its folders wherever the record is moved.
 - A record counts as one that can't be updated if it's removed, moved, replaced or overwritten
   mid-run. A wave whose results couldn't be saved is in that report, but is "result unknown" later.
+  So may be a wave that didn't start because the disk failed while it was being recorded.
 - If a resume can't save its new limits or accepted results, that's exit 5 too. A record that can't
   be opened for writing is refused.
 - A signal ends fanfold by that signal even where exit 5 applies, as it does with exit 4.
 - A record that was cut short, added to or changed by anything else is damaged, and none of it is
-  used.
+  used. Only what an unfinished update left at its end is ignored.
 - A `--show` doesn't count as running the record, so a `--resume` waits up to 5 s for it to read.

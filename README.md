@@ -4,6 +4,9 @@ Runs one command in many folders in widening waves, folds matching outputs toget
 a wave disagrees with the earlier ones. It's for Linux.
 
     fanfold [OPTIONS] FOLDER... -- COMMAND [ARGUMENT...]
+    fanfold --record FILE [OPTIONS] FOLDER... -- COMMAND [ARGUMENT...]
+    fanfold --resume FILE [--accept TARGET]... [OPTIONS]
+    fanfold --show FILE
 
 Build it with `stet release -o out/fanfold`, and put out/ on your PATH.
 
@@ -42,7 +45,8 @@ standard error. A *failure* is any ending but exit 0, or any result "with its ou
 
 A run has one *familiar* result: the most common success of the first wave that has any, or the
 earliest of those that tie. It stays the same even if another comes to outnumber it. Every target
-with any other success counts as *unfamiliar*.
+with any other success counts as *unfamiliar*, and is headed "exit 0, unfamiliar", until you accept
+that result.
 
 | Option | Default | Meaning |
 |-|-|-|
@@ -66,11 +70,76 @@ some text too, as in `--mask 'commit {hex}'`, since `{hex}` alone also takes a n
 |-|-|
 | 0 | Every target succeeded, within the limits |
 | 1 | Every target ran, but some failed, or the last wave passed a limit |
-| 2 | The command line or a folder was refused, and nothing ran |
+| 2 | The command line, a folder or the record was refused, and nothing ran |
 | 3 | It halted, and some targets never started |
 | 4 | The report couldn't be written to standard output |
+| 5 | The record couldn't be updated, so nothing more was launched. This outranks 4 |
 
 At SIGINT, SIGTERM or SIGHUP it stops the running commands, prints the report and ends by that signal.
+
+## Going on from a halt
+`--record` keeps the run in a new file, which only you can read. Without it, nothing is saved. Here
+two folders already have the index:
+
+    mkdir db-{01..12} && touch db-{02,11}/index
+    fanfold --record add-index.run db-* -- sh -c '
+      if [ -e index ]; then echo "index is already there"; else touch index; echo added; fi'
+
+The first of them halts the run:
+
+    == 2 targets: exit 0
+       db-01 db-03
+       stdout:
+       | added
+
+    == 1 target: exit 0, unfamiliar
+       db-02
+       stdout, compared with the most common:
+       - added
+       + index is already there
+
+    == 9 targets: never started
+       db-04 db-05 db-06 db-07 db-08 db-09 db-10 db-11 db-12
+
+    Halted after 1 wave: 3 of 12 run, 0 failed (limit 0), 1 unfamiliar (limit 0).
+
+That result is harmless, so accept it and go on. Name the target as you first wrote it:
+
+    fanfold --resume add-index.run --accept db-02
+
+No target with that very result counts as unfamiliar any more. The report and the exit code cover
+the whole run:
+
+    == 10 targets: exit 0
+       db-01 db-03 db-04 db-05 db-06 db-07 db-08 db-09 db-10 db-12
+       stdout:
+       | added
+
+    == 2 targets: exit 0, accepted
+       db-02 db-11
+       stdout, compared with the most common:
+       - added
+       + index is already there
+
+    Finished after 3 waves: 12 of 12 run, 0 failed (limit 0), 0 unfamiliar (limit 0).
+
+`fanfold --show add-index.run` gives the report and the exit code again, and changes nothing.
+
+A resume runs only the targets that never started. It works from any directory, with the saved
+command, folders and options, and the current environment. A folder that has gone, or leads
+elsewhere, fails at its turn. `--max-failures`, `--max-unfamiliar` and `--max-wave` may be given
+again, and replace the saved values. If a count is still over its limit, it saves your changes and
+just reports. A failure can't be accepted, so raise `--max-failures` to go on past one.
+
+- **After a signal,** the run can be resumed. Its interrupted targets stay failures.
+- **After SIGKILL or a power cut,** all targets of the wave under way are "result unknown". They
+  count as run and as failures, and are never run again, so check them by hand.
+- **While one fanfold is running a record,** another refuses to resume or show it. A damaged record
+  is refused too.
+
+**A copy of the record knows nothing of later waves.** If you resume a copy, or one restored from a
+backup, the command runs again wherever it has run since. A record also holds the command that a
+resume will run, so only resume one that you trust.
 
 ## Timeouts
 One core reads and masks a whole wave's output, so a command may wait on its pipe. Time that fanfold
@@ -106,25 +175,35 @@ tested.
   begins with the first target that hasn't been judged. Processes are started only in waves, and no
   wave follows one that a signal cut short. Only a signal that really came does that. Noticing every
   signal is only tested.
-- **The command starts at most once for a target,** in that target's folder. The targets are the
-  folders that were read from the command line, in order. A launch is repeated only if the system
-  refused it for a shortage, so that it didn't run. Refusing a folder that's named twice is only
-  tested.
-- **Every target gets the command as it was parsed,** and only just after its folder was seen to
-  have the same real path as when the run began. A link could still change between that look and
-  the start.
+- **One fanfold starts the command at most once for a target,** in that target's folder. The targets
+  are the folders that were read from the command line or the record, in order. A launch is repeated
+  only if the system refused it for a shortage, so that it didn't run. Refusing a folder that's named
+  twice is only tested.
+- **A recorded wave starts only once it has been added to the record,** and none starts after an
+  update has failed. Each write of an update is synced before the next. A resume reads the record
+  under an exclusive lock, and goes on just after the last target that the record says may have been
+  launched. That the lock is kept, and that the file gives back what was added, even after a kill or
+  a power cut, are only tested. So it's only tested that no target runs twice across resumes.
+- **Every target gets the command as it was parsed, or as it was read from the record,** and only
+  just after its folder was seen to have the same real path as when the run began. A link could still
+  change between that look and the start.
 - **Failures and unfamiliar results are counted exactly,** with the familiar result chosen as above.
-  Unless a signal comes, the next wave starts exactly when targets remain and neither count is over
-  its limit. With the default limits, that's only while every target so far has succeeded with the
-  very same result.
+  Unless a signal comes or the record can't be updated, the next wave starts exactly when targets
+  remain and neither count is over its limit. With the default limits and nothing accepted, that's
+  only while every target so far has succeeded with the very same result.
+- **A failure is never accepted,** and `--accept` accepts only the results of the targets that it
+  names. A resume that's refused launches nothing and adds nothing to the record. `--show` starts no
+  process. That it changes no file, and that accepted results and new limits are kept for the next
+  resume, are only tested.
 - **Each wave has the size that `--first`, `--growth` and `--max-wave` ask for,** unless fewer
   targets remain. Those options and the two limits are followed as they were parsed. The parsing is
   only tested.
-- **A run that ends by itself has the exit code in the table:** 4 if the report wasn't written, and
-  otherwise 0, 1 or 3. So 0 means that every target ran and exited with 0, that no result had its
-  output left open, and that all had the same result, but for as many as `--max-unfamiliar` allows.
-  A refused folder gives 2. Noticing that output was left open, exit 2 for a wrong command line, and
-  ending by a signal are only tested.
+- **A run that ends by itself has the exit code in the table:** 5 if the record couldn't be updated,
+  or else 4 if the report wasn't written, and otherwise 0, 1 or 3. So 0 means that every target ran
+  and exited with 0, that no result had its output left open, and that all had the same result or an
+  accepted one, but for as many as `--max-unfamiliar` allows. A refused folder or record gives 2.
+  Noticing that output was left open, exit 2 for a wrong command line, and ending by a signal are
+  only tested.
 
 ## What's checked on every run
 That all of a wave's commands have ended before it's judged, or have been given up on after SIGKILL.
@@ -138,7 +217,10 @@ Besides the jobs named above:
 - **The differences.** On generated outputs, they must give back the rare one.
 - **Draining the pipes,** and what `--timeout`, `--linger`, `--keep` and signals do. In generated
   waves with slow pipes, each command must time out within half a second of when it's due.
+- **Records.** One with any byte changed, or of any other size, must be refused. Surviving a power
+  cut is tested on a simulated disk, and relies on the disk writing a sector whole or not at all.
 
 src/main.tests runs the whole program on a simulated machine. It compares generated runs of up to 30
-targets with a simple model, and checks that every target is accounted for under signals and faults.
+targets, and their resumes, with a simple model. It checks that every target is accounted for under
+signals, kills, power cuts, disk faults and two resumes at once.
 The scripts in test/ run real processes in up to a thousand folders, with every exit code.
