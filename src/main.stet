@@ -62,6 +62,21 @@ spec fn is_resume_of(
       and identical(targets, saved.targets)
       and rollout.continues(saved.rollout)
       and rollout.policy == saved.rollout.policy.with_limits(request.limits)
+      and accepts_only(rollout, saved.rollout, targets, request.accepted)
+  }
+}
+
+// No result is newly accepted unless the user has named a target that had it.
+spec fn accepts_only(
+  rollout: Rollout,
+  earlier: Rollout,
+  targets: [Target],
+  labels: [Text],
+) -> Bool {
+  every outcome in rollout.accepted {
+    earlier.accepted.has(outcome) or any place, each in targets {
+      labels.has(each.label) and rollout.groups.outcomes.get(place) == outcome
+    }
   }
 }
 
@@ -316,13 +331,7 @@ fn resume(request: Resumption) -> ExitCode {
 // Accepts the results of the targets with these labels, and returns those targets' numbers.
 fn accept_all(edit rollout: Rollout, targets: [Target], labels: [Text]) -> List<Int> {
   claim rollout.continues(old rollout) and rollout.policy == old rollout.policy
-
-  // No result is accepted unless the user has named a target that had it.
-  claim every outcome in rollout.accepted {
-    (old rollout.accepted).has(outcome) or any place, each in targets {
-      labels.has(each.label) and rollout.groups.outcomes.get(place) == outcome
-    }
-  }
+  claim accepts_only(rollout, old rollout, targets, labels)
 
   var places = List<Int>()
   for label in labels {

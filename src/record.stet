@@ -51,6 +51,15 @@ pub fn Recorder.create(path: Path, job: Job, policy: Policy, targets: [Target]) 
 pub fn resume(path: Path) -> (SavedRun, Recorder) {
   claim if succeeds { result.1.is_on() }
 
+  // The run is replayed from what was read under the lock.
+  claim before parse(contents) {
+    any journal.open(_) returned (_, found) { contents == found }
+  }
+
+  claim if succeeds {
+    last replay returned replayed and identical(result.0.rollout, replayed)
+  }
+
   (file, (saved, numbers)) = naming(path, () => {
     (opened, contents) = journal.open(path)
     (opened, parse(contents))
