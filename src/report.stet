@@ -34,6 +34,7 @@ fn sections(rollout: Rollout) -> List<Section> {
         == Int(target < rollout.judged() and not _rest.has(rollout.groups.outcomes[target]))
     }
 
+    prove every target in targets { rollout.groups.outcomes.get(target) == outcome }
     all.push(Section { outcome, targets })
   }
 
