@@ -18,11 +18,20 @@ None.
 9. A run in which any target's output was left open, on either stream, never exits with 0.
 10. No command times out because fanfold was busy with other targets' output.
 11. After SIGKILL or a power cut, a record still opens, with every earlier wave intact.
-12. A command line that's refused launches nothing, and leaves the record unchanged.
+12. A command line that's refused launches nothing, and leaves the record unchanged: it saves no
+    folder, no limit and no accepted result.
+13. Adding folders to a run changes no earlier target's result.
 
 ## Other rules
 - Every folder is checked before anything runs. One that's missing, or is named twice by any spelling
   or link, is refused.
+- A resume refuses a folder that's already a target, whether or not that has run (rule 5). That's one
+  at a target's real path, or one that this path now leads to, as by a link that was left after a move.
+  A folder that was just renamed counts as new, and so does one that a target's link was turned to.
+- A resume also refuses a different folder that's written just as an earlier target was, as from
+  another directory, since the report and `--accept` couldn't tell them apart (rule 1).
+- An earlier target's folder that has gone, or may not be looked at, doesn't stop folders from being
+  added. If the disk fails while it's looked at, the resume is refused.
 - A target whose real path has changed by its turn, as when a link was turned elsewhere, fails
   without being launched. A new folder at the same real path is still that target.
 - A relative program, such as `./migrate`, is looked up in each target's folder. A command that can't
@@ -67,13 +76,14 @@ None.
   does, in a run that wasn't interrupted.
 - A wave that a signal stopped before its first launch keeps its number, but the next one grows from
   the last that started any target.
-- A record has each folder's path as it was written, from the first working directory. So a resumed
-  run follows the same links, and finds its folders wherever the record is moved.
+- A record has each folder's path as it was written, from the working directory in which it was given.
+  So a resumed run follows the same links, and finds its folders wherever the record is moved.
 - A record counts as one that can't be updated if it's removed, moved, replaced or overwritten
   mid-run. A wave whose results couldn't be saved is in that report, but is "result unknown" later.
   So may be a wave that didn't start because the disk failed while it was being recorded.
-- If a resume can't save its new limits or accepted results, that's exit 5 too. A record that can't
-  be opened for writing is refused.
+- A resume saves its new folders, limits and accepted results together or not at all. If it can't,
+  that's exit 5 too, and its report has them though the record may not. A record that can't be opened
+  for writing is refused.
 - A signal ends fanfold by that signal even where exit 5 applies, as it does with exit 4.
 - A record that was cut short, added to or changed by anything else is damaged, and none of it is
   used. Only what an unfinished update left at its end is ignored.
