@@ -132,6 +132,14 @@ pub spec fn Rollout.continues(self, earlier: Rollout) -> Bool {
     and @familiar == earlier.familiar
 }
 
+// The new targets come after all the others.
+pub fn Rollout.add_targets(edit self, count: Size) {
+  // Every result, count and wave so far stays as it was.
+  claim identical(self, Rollout { ..old self, target_count: old @target_count + count })
+
+  @target_count += count
+}
+
 pub fn Rollout.change_limits(edit self, limits: NewLimits) {
   claim identical(self, Rollout { ..old self, policy: (old @policy).with_limits(limits) })
 

@@ -99,3 +99,17 @@ test "a wave grows from the number that the last one started, unless that was no
   rollout.judge(List.filled(started, outcome_of('a')))
   expect rollout.next_wave() is some(wave) and wave.number == 3 and wave.size() == next_size
 }
+
+test "a finished run goes on with added targets, and grows from its last wave" {
+  var rollout = run(Policy { first_wave: 2 }, "aaaaa")
+  rollout.add_targets(9)
+  expect rollout.next_wave() == Wave { number: 3, start: 5, end: 11 }
+  rollout.go_on("aaaaabbbbbbbbb")
+  expect (rollout.judged(), rollout.unfamiliar) == (11, 6)
+}
+
+test "added targets don't dilute a share that's over its limit" {
+  var rollout = run(Policy { max_failures: :percent(10) }, "aXa")
+  rollout.add_targets(100)
+  expect rollout.next_wave() is none
+}
