@@ -1,6 +1,6 @@
 // fanfold [OPTIONS] FOLDER... -- COMMAND [ARGUMENT...]
 // fanfold --record FILE [OPTIONS] FOLDER... -- COMMAND [ARGUMENT...]
-// fanfold --resume FILE [--accept TARGET]... [OPTIONS]
+// fanfold --resume FILE [--accept TARGET]... [OPTIONS] [FOLDER...]
 // fanfold --show FILE
 //
 // Runs the command in each folder, in widening waves, and folds matching results together.
@@ -10,7 +10,7 @@ import system
 import unix { SignalKind }
 import ./journal { Journal }
 import ./options { NewRun, Resumption }
-import ./record { Amendment, Recorder, SavedRun }
+import ./record { Recorder, SavedRun }
 import ./report
 import ./rollout { Rollout }
 import ./runner { Job }
@@ -317,12 +317,15 @@ fn resume(request: Resumption) -> ExitCode {
   var (saved, recorder) = record.resume(request.record)
   var SavedRun { job, targets, rollout } = take saved
   earlier = (rollout.policy, rollout.accepted.size)
+  added = record.resolve_new(request.folders, targets)
+  targets.extend(added)
+  rollout.add_targets(added.size)
   rollout.change_limits(request.limits)
   accepted = accept_all(edit rollout, targets, request.accepted)
 
   // Nothing is saved until all of the request is known to be good.
-  if (rollout.policy, rollout.accepted.size) != earlier {
-    recorder.amend(Amendment { limits: request.limits, accepted })
+  if not added.is_empty() or (rollout.policy, rollout.accepted.size) != earlier {
+    recorder.amend(request.limits, accepted, added)
   }
 
   run(rollout, job, targets, recorder)

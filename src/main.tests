@@ -867,18 +867,115 @@ test "accepting the results of a finished run makes it exit with 0" {
   })
 }
 
+test "a resume takes more folders, whether the run has finished or halted" {
+  with_fleet(printing("ok ok ok ok ok ok skipped ok ok ok skipped"), () => {
+    for folder in "{twelve} m n".words() { scenarios.write_file("{folder}/x", "") }
+    first = """
+      == 3 targets: exit 0
+         a b c
+         stdout:
+         | ok
+
+      Finished after 1 wave: 3 of 3 run, 0 failed (limit 0), 0 unfamiliar (limit 0).
+
+      """
+    expect outcome_of("--record run a b c -- maintain") == (0, first)
+
+    second = """
+      == 5 targets: exit 0
+         a b c d e
+         stdout:
+         | ok
+
+      Finished after 2 waves: 5 of 5 run, 0 failed (limit 0), 0 unfamiliar (limit 0).
+
+      """
+    expect outcome_of("--resume run d e") == (0, second)
+
+    expect run_command("--resume run --max-unfamiliar 5 f nowhere")
+      == refusal("nowhere: no such folder")
+
+    groups = """
+      == 8 targets: exit 0
+         a b c d e f h i
+         stdout:
+         | ok
+
+      == 1 target: exit 0, unfamiliar
+         g
+         stdout, compared with the most common:
+         - ok
+         + skipped
+
+
+      """
+    third = groups + """
+      == 2 targets: never started
+         j k
+
+      Halted after 3 waves: 9 of 11 run, 0 failed (limit 0), 1 unfamiliar (limit 0).
+
+      """
+    expect outcome_of("--resume run f g h i j k") == (3, third)
+
+    // A count is over its limit, so the new folder is only saved.
+    fourth = groups + """
+      == 3 targets: never started
+         j k l
+
+      Halted after 3 waves: 9 of 12 run, 0 failed (limit 0), 1 unfamiliar (limit 0).
+
+      """
+    expect outcome_of("--resume run l") == (3, fourth)
+
+    last = """
+      == 11 targets: exit 0
+         a b c d e f h i j l m
+         stdout:
+         | ok
+
+      == 2 targets: exit 0, accepted
+         g k
+         stdout, compared with the most common:
+         - ok
+         + skipped
+
+      Finished after 4 waves: 13 of 13 run, 0 failed (limit 0), 0 unfamiliar (limit 0).
+
+      """
+    expect outcome_of("--resume run --accept g m") == (0, last)
+    expect outcome_of("--resume run n -- true") == (2, "")
+    expect outcome_of("--show run") == (0, last)
+    expect started_folders().join(" ") == "{twelve} m"
+  })
+}
+
 test "a resume that's refused launches nothing and saves nothing" {
   with_fleet([ok(), Script {}, Script { code: 1 }], () => {
     expect run_command("--record run {six} -- maintain").exit_code == 3
     saved = scenarios.read_file_bytes("run")
-    resume = "--resume run --max-failures 1 --accept srv/b"
+    scenarios.write_file("new/x", "")
+    resume = "--resume run --max-failures 1 --accept srv/b new"
     expect run_command("{resume} --accept srv/c")
       == refusal("srv/c: a failure can't be accepted, so raise --max-failures instead")
     expect run_command("{resume} --accept srv/d")
       == refusal("srv/d: it never started, so it has no result to accept")
     expect run_command("{resume} --accept b") == refusal("b: not a target of this run")
+    expect run_command("{resume} --accept new")
+      == refusal("new: it never started, so it has no result to accept")
+    for (folder, reason) in [
+      ("nowhere", "no such folder"),
+      ("new/x", "not a folder"),
+      ("new/", "the same folder as new"),
+      ("srv/a", "the same folder as the run's earlier target srv/a"),
+      ("srv/d", "the same folder as the run's earlier target srv/d"),
+      ("/here/srv/c/", "the same folder as the run's earlier target srv/c"),
+    ] {
+      expect run_command("{resume} {folder}") == refusal("{folder}: {reason}")
+    }
+
+    expect run_command("{resume} ''") == refusal("a folder's name is empty")
     for rest in [
-      "srv/d",
       "--",
       "-- maintain",
       "--first 3",
@@ -909,7 +1006,7 @@ test "the help shows each form, and the options" {
     (exit_code, help) = outcome_of("--help")
     expect exit_code == 0 and help.count("usage:") == 1
     expect help.contains("fanfold --record FILE [OPTIONS] FOLDER... -- COMMAND [ARGUMENT...]\n")
-    expect help.contains("fanfold --resume FILE [--accept TARGET]... [OPTIONS]\n")
+    expect help.contains("fanfold --resume FILE [--accept TARGET]... [OPTIONS] [FOLDER...]\n")
     expect help.contains("fanfold --show FILE\n") and help.contains("\n  --growth N ")
   })
 }

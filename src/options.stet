@@ -16,7 +16,7 @@ data Options {
   linger: Linger?,            // how long to read from what a command leaves running, 2s by default
   keep: Size?,                // how much of each stream to keep for the report, 1048576 by default
   record: cli.File?,          // keep the run in a new file, so that it can be resumed
-  resume: cli.File?,          // go on with a recorded run's targets that never started
+  resume: cli.File?,          // go on with a recorded run, and add any FOLDERs to its end
   accept: List<cli.Setting>,  // with --resume, declare this target's result harmless
   show: cli.File?,            // report on a recorded run, and launch nothing
   operands: List<Operand>,
@@ -41,7 +41,7 @@ Operand is cli.Cli { word as "FOLDER", separator as "--" }
 
 // Whether anything was given that's fixed once a run has begun.
 fn Options.has_new_run(self) -> Bool {
-  not @operands.is_empty()
+  @operands.any(operand => operand is :separator)
     or @record is not none
     or @first is not none
     or @growth is not none
@@ -58,7 +58,7 @@ fn Options.limits(self) -> NewLimits {
 // What the user asked for.
 pub type Request = start(NewRun) | resume(Resumption) | show(record: Path)
 pub data NewRun { folders: List<Path>, job: Job, policy: Policy, record: Path? }
-pub data Resumption { record: Path, limits: NewLimits, accepted: List<Text> }
+pub data Resumption { record: Path, limits: NewLimits, accepted: List<Text>, folders: List<Path> }
 
 pub fn read() -> Request {
   // Each option that's parsed has its own effect on the run.
@@ -90,7 +90,10 @@ pub fn read() -> Request {
   }
 
   if options.show is some(file) {
-    if options.has_new_run() or options.limits() != NewLimits {} or options.resume is not none {
+    if options.has_new_run()
+        or not options.operands.is_empty()
+        or options.limits() != NewLimits {}
+        or options.resume is not none {
       fail cli.invalid("fanfold", "--show takes nothing else")
     }
 
@@ -101,12 +104,13 @@ pub fn read() -> Request {
     if options.has_new_run() {
       fail cli.invalid(
         "fanfold",
-        "--resume takes only --accept, --max-failures, --max-unfamiliar and --max-wave",
+        "--resume takes only folders, --accept, --max-failures, --max-unfamiliar and --max-wave",
       )
     }
 
     accepted = options.accept.map(word => folder_named(word).display())
-    return :resume(Resumption { record: file.path(), limits: options.limits(), accepted })
+    (folders, _) = options.folders_and_command()
+    return :resume(Resumption { record: file.path(), limits: options.limits(), accepted, folders })
   }
 
   :start(new_run(options))
@@ -120,7 +124,7 @@ pub fn report(stop: cli.Error) -> u8 {
   Console.print("""
     usage: fanfold [OPTIONS] FOLDER... -- COMMAND [ARGUMENT...]
            fanfold --record FILE [OPTIONS] FOLDER... -- COMMAND [ARGUMENT...]
-           fanfold --resume FILE [--accept TARGET]... [OPTIONS]
+           fanfold --resume FILE [--accept TARGET]... [OPTIONS] [FOLDER...]
            fanfold --show FILE
     """)
   for line in stop.help[1..] { Console.print("{line}") }
@@ -131,9 +135,9 @@ pub fn report(stop: cli.Error) -> u8 {
 // This tidies the spelling a little, so --accept has to use it too to find the same label.
 fn folder_named(word: cli.Setting) -> Path { "{word.setting()}" }
 
-fn new_run(options: Options) -> NewRun {
+fn Options.folders_and_command(self) -> (List<Path>, List<Text>) {
   var folders = List<Path>(), command = List<Text>(), is_in_command = false
-  for operand in options.operands {
+  for operand in @operands {
     match operand {
       :separator => is_in_command = true
       :word(word) if is_in_command => command.push(word.text())
@@ -141,6 +145,11 @@ fn new_run(options: Options) -> NewRun {
     }
   }
 
+  (folders, command)
+}
+
+fn new_run(options: Options) -> NewRun {
+  (folders, command) = options.folders_and_command()
   if folders.is_empty() or command.is_empty() {
     fail cli.invalid("fanfold", "expected FOLDER... -- COMMAND [ARGUMENT...]")
   }

@@ -6,6 +6,7 @@ import system
 import ./journal { Journal }
 import ./outcome { Outcome }
 import ./policy { NewLimits, Policy }
+import ./printable
 import ./rollout { Rollout }
 import ./runner { Job }
 import ./target { Target }
@@ -18,7 +19,7 @@ data SavedTarget { label: Text, folder: Text, name: Text, real_path: Text }
 type Event = wave_began(size: Size) | wave_ended(results: List<SavedResult>) | amended(Amendment)
 
 // What a resume changed. Targets are numbered from 0.
-pub data Amendment { limits: NewLimits, accepted: List<Int> }
+data Amendment { limits: NewLimits, accepted: List<Int>, added: List<SavedTarget> = [] }
 
 // An outcome is written out just once. They're numbered from 0, in the order that they appear.
 type SavedResult = first(Outcome) | again(number: Size)
@@ -68,7 +69,33 @@ pub fn resume(path: Path) -> (SavedRun, Recorder) {
   (saved, Recorder { journal: file, numbers })
 }
 
-pub fn Recorder.amend(edit self, amendment: Amendment) { @add(:amended(amendment)) }
+// Checks the folders that a resume would add after a saved run's targets.
+pub fn resolve_new(folders: [Path], earlier: [Target]) -> List<Target> {
+  if folders.is_empty() { return [] }
+
+  var taken: target.Taken = Map()
+  for each in earlier {
+    stat = current_stat(each) else continue
+    taken[(stat.device, stat.inode)] = "the run's earlier target {printable.word(each.label)}"
+  }
+
+  added = target.resolve_all(folders, taken)
+  target.check_new(added, earlier)
+  added
+}
+
+// Inodes aren't saved, since a removed folder's is soon given to a new one. So an earlier target is
+// whatever its real path leads to now. That's none if it's gone, is closed to us or is a loop of
+// links.
+fn current_stat(earlier: Target) -> io.Stat? {
+  path = system.any_path(earlier.real_path)
+  io.stat(path) catch io.Error { reason: :denied | :invalid, .. } { none }
+}
+
+// These are saved as one event, so a kill can't keep some of them and lose the rest.
+pub fn Recorder.amend(edit self, limits: NewLimits, accepted: [Int], added: [Target]) {
+  @add(:amended(Amendment { limits, accepted, added: added.map(each => saved_form(each)) }))
+}
 
 // Returns whether the wave may start, which is only once a kill can't make its targets look new.
 pub fn Recorder.begin_wave(edit self, size: Size) -> Bool {
@@ -123,7 +150,11 @@ fn parse(contents: [u8]) -> (SavedRun, Map<Outcome, Size>) {
 
   var numbers = Map<Outcome, Size>()
   rollout = replay(beginning, events, edit numbers)
-  targets = beginning.targets.map(each => restored(each))
+  var targets = beginning.targets.map(each => restored(each))
+  for event in events {
+    if event is :amended(amendment) { targets += amendment.added.map(each => restored(each)) }
+  }
+
   (SavedRun { job: beginning.job, targets, rollout }, numbers)
 }
 
@@ -161,6 +192,7 @@ fn replay(beginning: Beginning, events: [Event], edit numbers: Map<Outcome, Size
       }
       :wave_ended(_) => {}
       :amended(amendment) => {
+        rollout.add_targets(amendment.added.size)
         rollout.change_limits(amendment.limits)
         for place in amendment.accepted {
           rollout.accept(place) catch _ { fail journal.Problem.damaged }

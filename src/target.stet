@@ -11,16 +11,19 @@ pub data Target {
 
 pub data Refused { reason: Text }
 
+// What a refusal calls each folder that's a target, by its device and inode.
+pub type Taken = Map<(Int, Int), Text>
+
 // Checks all the folders before any is used, so that a slip in the last can't leave a run half
 // done.
-pub fn resolve_all(folders: [Path]) -> List<Target> {
+pub fn resolve_all(folders: [Path], take taken: Taken = Map()) -> List<Target> {
   // No folder is dropped, repeated or moved.
   claim if succeeds {
     result.size == folders.size
       and every index, target in result { identical(target.folder, folders[index]) }
   }
 
-  var targets = List<Target>(), labels = Map<(Int, Int), Text>()
+  var targets = List<Target>()
   for folder in folders {
     if not folder.is_valid() { fail Refused { reason: "a folder's name is empty" } }
     label = folder.display()
@@ -28,16 +31,28 @@ pub fn resolve_all(folders: [Path]) -> List<Target> {
     if stat.kind is not :folder { refuse(label, "not a folder") }
 
     // A link or another spelling would have the command run twice in one folder.
-    if labels.get((stat.device, stat.inode)) is some(first) {
-      refuse(label, "the same folder as {printable.word(first)}")
+    if taken.get((stat.device, stat.inode)) is some(first) {
+      refuse(label, "the same folder as {first}")
     }
 
-    labels[(stat.device, stat.inode)] = label
+    taken[(stat.device, stat.inode)] = printable.word(label)
     real_path = io.real_path(folder)
     targets.push(Target { label, folder, name: name_of(label, real_path), real_path })
   }
 
   targets
+}
+
+// Refuses any of `added` that would be taken for one of the `earlier` targets.
+pub fn check_new(added: [Target], earlier: [Target]) {
+  labels = Set.of(earlier.map(each => copy each.label))
+  real_paths = Set.of(earlier.map(each => copy each.real_path))
+  for target in added {
+    if real_paths.has(target.real_path) { refuse(target.label, "already a target of this run") }
+    if labels.has(target.label) {
+      refuse(target.label, "an earlier target is written the same, so give this one another path")
+    }
+  }
 }
 
 pub fn refuse(label: Str, reason: Str) -> never {
