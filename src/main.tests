@@ -446,7 +446,9 @@ test "a recorded run and its resumes match a simple model" (plan: Plan, resumes:
     expect_match(latest, run.go_on())
     for resume in resumes {
       saved = scenarios.read_file_bytes("run")
-      result = run_command("--resume run {run.options_for(resume)}")
+      folders = run.folders_for(resume)
+      for folder in folders { scenarios.write_file("{folder}/x", "") }
+      result = run_command("--resume run {run.options_for(resume)} {folders.join(" ")}")
       if run.resume(resume) is some(expected) {
         expect_match(result, expected)
         latest = result
@@ -595,6 +597,50 @@ test "two resumes at once never repeat a target, whatever fails" {
     scenarios.power_loss()
     expect run_command("--show run").stdout.contains(": exit 0\n   svc-0")
     expect_record_holds(plan)
+  })
+}
+
+test "two resumes that add the same folders run each once, whatever fails" {
+  plan = six_healthy_targets()
+  with_plan(plan, () => {
+    expect run_command("--record run svc-0 svc-1 svc-2 -- maintain").exit_code == 0
+    adding = "--resume run svc-3 svc-4 svc-5"
+    simulate(() => { _ = tasks.map_index(2, _ => run_command(adding)) })
+
+    scenarios.power_loss()
+    shown = run_command("--show run").stdout
+    expect shown.contains(": exit 0\n   svc-0 svc-1 svc-2")
+
+    // They were either all saved, or none was saved and none was launched.
+    if shown.contains("3 of 3 run") {
+      expect started_folders().size == 3 and run_command(adding).exit_code == 0
+    } else {
+      expect run_command(adding).exit_code == 2
+    }
+
+    expect_record_holds(plan)
+  })
+}
+
+test "a resume's folders, limits and accepted results are saved together or not at all" {
+  with_fleet([ok(), Script {}, Script { code: 1 }], () => {
+    before = run_command("--record run srv/a srv/b srv/c srv/d -- maintain").stdout
+
+    // The failure still halts the run, so all that's left to do is to save.
+    result =
+      simulate(() => run_command("--resume run --accept srv/b --max-unfamiliar 7 srv/e srv/f"))
+    scenarios.power_loss()
+    shown = run_command("--show run").stdout
+    if shown == before {
+      expect result.exit_code is not 3 | 4
+    } else {
+      expect result.exit_code != 2
+      expect shown.contains("exit 0, accepted\n   srv/b\n")
+      expect shown.contains("never started\n   srv/d srv/e srv/f\n")
+      expect shown.ends_with("3 of 6 run, 1 failed (limit 0), 0 unfamiliar (limit 7).\n")
+    }
+
+    expect started_folders().size == 3
   })
 }
 

@@ -68,8 +68,9 @@ fn Limit.allows(self, count: Int, run: Int) -> Bool {
 
 pub fn name_of(target: Int) -> Text { "svc-{target}" }
 
+// Targets that a resume adds behave like the first ones, over again.
 pub fn Plan.behavior_of(self, target: Int) -> Behavior {
-  oddity = @oddities.first_where(each => Int(each.place) % @target_count == target)
+  oddity = @oddities.first_where(each => Int(each.place) % @target_count == target % @target_count)
   oddity?.behavior else Behavior { stdout: @usual_stdout, stderr: none }
 }
 
@@ -117,21 +118,24 @@ pub data Resume {
   max_wave: WaveSize?,
   max_failures: Limit?,
   max_unfamiliar: Limit?,
+  new_folders: NewFolders,
 }
 
+pub type NewFolders = Int where 0 <= it <= 5
 pub type Accepts = List<u8> where it.size <= 3
 pub type Resumes = List<Resume> where 1 <= it.size <= 4
 
 // A run as it stands. Its plan has the latest limits.
 pub type Run {
   plan: Plan,
+  target_count: Int,
   results: List<Result> = [],
   wave_sizes: List<Int> = [],
   familiar: Result? = none,
   accepted: List<Result> = [],
 }
 
-pub fn Run.new(plan: Plan) -> Run { Run { plan } }
+pub fn Run.new(plan: Plan) -> Run { Run { plan, target_count: plan.target_count } }
 
 pub fn Plan.expected(self) -> Expected {
   var run = Run.new(self)
@@ -155,16 +159,16 @@ fn Run.is_within(self) -> Bool {
 }
 
 fn Run.totals(self) -> Text {
-  "{@results.size} of {@plan.target_count} run, "
+  "{@results.size} of {@target_count} run, "
     + "{@failures()} failed (limit {@plan.max_failures.written()}), "
     + "{@unfamiliar()} unfamiliar (limit {@plan.max_unfamiliar.written()})"
 }
 
 pub fn Run.go_on(edit self) -> Expected {
   var progress = ""
-  while @results.size < @plan.target_count and @is_within() {
+  while @results.size < @target_count and @is_within() {
     wanted = if @wave_sizes.last() is some(size) { size * @plan.growth } else { Int(@plan.first) }
-    size = min(min(wanted, @plan.max_wave else wanted), @plan.target_count - @results.size)
+    size = min(min(wanted, @plan.max_wave else wanted), @target_count - @results.size)
     wave = List.filled_by(size, place => @plan.result_of(@results.size + place))
     if @familiar is none {
       @familiar = most_common(wave.filter(each => each.heading == "exit 0"))
@@ -176,7 +180,7 @@ pub fn Run.go_on(edit self) -> Expected {
     progress.add("wave {@wave_sizes.size}: {@totals()}\n")
   }
 
-  is_halted = @results.size < @plan.target_count
+  is_halted = @results.size < @target_count
   ending = if is_halted {
     "Halted"
   } else if @is_within() {
@@ -198,6 +202,10 @@ fn Run.named_by(self, resume: Resume) -> List<Int> {
   resume.accepts.map(pick => Int(pick) % (@results.size + 1))
 }
 
+pub fn Run.folders_for(self, resume: Resume) -> List<Text> {
+  List.filled_by(resume.new_folders, later => name_of(@target_count + later))
+}
+
 pub fn Run.options_for(self, resume: Resume) -> Text {
   var line = ""
   for target in @named_by(resume) { line.add(" --accept {name_of(target)}") }
@@ -214,6 +222,7 @@ pub fn Run.resume(edit self, resume: Resume) -> Expected? {
     return none
   }
 
+  @target_count += resume.new_folders
   for target in named { @accepted.push(@results[target]) }
   @plan.max_wave = resume.max_wave else @plan.max_wave
   @plan.max_failures = resume.max_failures else @plan.max_failures
@@ -244,7 +253,7 @@ fn Run.lists(self) -> List<Listed> {
     }
   }
 
-  waiting = List.filled_by(@plan.target_count - run, later => name_of(run + later))
+  waiting = List.filled_by(@target_count - run, later => name_of(run + later))
   if not waiting.is_empty() { lists.push(list("never started", waiting)) }
   lists
 }
