@@ -1,4 +1,5 @@
 // These tests run the real main on a simulated machine. The scripts in test/ use real processes.
+import codec
 import exec { Script }
 import net
 import sim
@@ -993,6 +994,56 @@ test "a resume takes more folders, whether the run has finished or halted" {
     expect outcome_of("--resume run n -- true") == (2, "")
     expect outcome_of("--show run") == (0, last)
     expect started_folders().join(" ") == "{twelve} m"
+  })
+}
+
+// This was written before a resume could take folders. In it a and b printed "ok", and c printed
+// "skipped". Then it was resumed with `--accept c --max-wave 2`.
+const old_record = """
+  ZmFuZm9sZCByZWNvcmQgMQoAAAAAAAAA2HbyEpEAx98ZWoO/NAjyF/yFBUG7a0uhy6HG6wID4EEwQTCGFw1+FE9b
+  L73O4YbqGoCEHh4AgMakfo0DSG1haW50YWluYGAaAAAQowTfMG9ds2xq4UFhRy9oZXJlL2FHL2hlcmUvYUFhQWJH
+  L2hlcmUvYkcvaGVyZS9iQWJBY0cvaGVyZS9jRy9oZXJlL2NBY8GH/QPBRbljwcCQhNlnL4ikzfv/Q29rCkDBQvAA
+  AMFwVgDBwJCE2WcviKTN+/9Ic2tpcHBlZApAwULwAADB+2SCgCpBX0ECg0uhy6HG6wLg4A==
+  """
+
+test "a record from before folders could be added takes them too" {
+  with_fleet(printing("skipped"), () => {
+    for folder in twelve.words() { scenarios.write_file("{folder}/x", "") }
+    scenarios.write_file("run", codec.from_base64(old_record) else panic("it's base64"))
+    expect run_command("--resume run d c/")
+      == refusal("c/: the same folder as the run's earlier target c")
+
+    result = run_command("--resume run d e f")
+    expect result.exit_code == 0 and wave_sizes(result.stderr) == [2, 1]
+    expect result.stdout.contains("== 4 targets: exit 0\n   a b e f\n")
+    expect result.stdout.contains("== 2 targets: exit 0, accepted\n   c d\n")
+    expect outcome_of("--show run") == (0, result.stdout)
+  })
+}
+
+test "folders that are added after a kill don't join the wave that's unknown" {
+  with_fleet([Script { steps: [:sleep(1h)] }], () => {
+    process = start_command("--record run srv/a srv/b -- maintain")
+    _ = tasks.sleep(1m)
+    process.signal(:kill)
+    expect process.wait_for_exit(1m) is not none
+
+    unknown = "== 2 targets: result unknown\n   srv/a srv/b\n\n"
+    expect run_command("--resume run srv/c").stdout.starts_with(unknown + "== 1 target: never")
+    result = run_command("--resume run --max-failures 2 srv/d")
+    expect result.exit_code == 1 and result.stdout.contains(unknown)
+    expect result.stdout.starts_with("== 2 targets: exit 0\n   srv/c srv/d\n")
+    expect outcome_of("--show run") == (1, result.stdout)
+  })
+}
+
+test "folders that can't be saved aren't launched" {
+  with_fleet([], () => {
+    before = outcome_of("--record run srv/a -- maintain")
+    scenarios.set_disk_fault(:full)
+    result = run_command("--resume run srv/b")
+    expect result.exit_code == 5 and result.stdout.contains("never started\n   srv/b\n")
+    expect outcome_of("--show run") == before and started_folders() == ["srv/a"]
   })
 }
 
