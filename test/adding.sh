@@ -1,0 +1,74 @@
+#!/bin/sh
+# Adds real folders to recorded runs, from other directories and through links.
+set -eu
+. "$(dirname "$0")/helpers.sh"
+top=$(pwd -P)
+count_runs='echo x >> ran; echo "$FANFOLD_NAME is pid $$ in $FANFOLD_PATH"; [ ! -e broken ]'
+
+# Checks that a resume refuses the folder, for this reason, and changes nothing.
+expect_refusal() {
+  cp "$top/run" "$top/before"
+  expect_exit 2 --resume "$top/run" --max-failures 9 "$top/spare" "$1"
+  grep -qF -- "$2" err || fail "$1 was refused for another reason: $(cat err)"
+  cmp -s "$top/run" "$top/before" || fail "refusing $1 changed the record"
+  [ ! -e "$top/spare/ran" ] || fail "refusing $1 launched something"
+}
+
+expect_ran_once() {
+  for folder in "$@"; do
+    [ "$(cat "$folder/ran")" = x ] || fail "$folder was skipped or run twice"
+  done
+}
+
+odd=$(printf 'odd \377')
+mkdir a moved removed looped blue green spare "$odd" east east/a east/new
+ln -s blue current
+touch moved/broken
+expect_exit 3 --record run --mask 'pid {number}' \
+  a moved current removed looped "$odd" -- sh -c "$count_runs"
+
+# A target is refused by any spelling or link, whether or not it has run.
+ln -s a alias
+for folder in a ./a/ alias east/../a "$top/a" blue removed "./$odd/"; do
+  expect_refusal "$folder" "the same folder as the run's earlier target"
+done
+
+# So is one that was moved, if a link was left in its place, or that was made again.
+mv moved arrived
+ln -s arrived moved
+expect_refusal arrived 'earlier target moved'
+rmdir removed
+mkdir removed
+expect_refusal "$top/removed" 'earlier target removed'
+
+# A link that was turned elsewhere keeps its name and its first folder.
+ln -sfn green current
+expect_refusal current 'written the same'
+expect_refusal blue 'earlier target current'
+
+# Folders are found from the working directory, but each needs a name of its own in the report.
+# Earlier targets that can't be found don't get in the way.
+rmdir removed looped
+ln -s looped looped
+cd east
+expect_refusal a 'written the same'
+expect_exit 3 --resume ../run new ../east/a ../green
+expect_line 'Halted after 1 wave: 3 of 9 run, 1 failed (limit 0), 0 unfamiliar (limit 0).'
+
+# They were saved, so they run from any other directory, with the saved masks.
+cd ../spare
+expect_exit 1 --resume ../run --max-failures 3
+expect_group '6 targets: exit 0' "a current \$'odd \\xff' new ../east/a ../green"
+expect_exit 1 --resume ../run --accept new
+expect_line 'Finished after 2 waves: 9 of 9 run, 3 failed (limit 3), 0 unfamiliar (limit 0).'
+cd ..
+expect_ran_once a arrived blue "$odd" east/new east/a green
+
+# Many resumes at once add the same folders just once.
+make_fleet 200
+expect_exit 0 --record race --mask 'pid {number}' svc-001 -- sh -c "$count_runs"
+for _ in $(seq 8); do "$PROGRAM" --resume race $(seq -f 'svc-%03g' 2 200) > /dev/null 2>&1 & done
+wait
+expect_ran_once svc-*
+expect_exit 0 --show race
+expect_line '== 200 targets: exit 0'
