@@ -48,7 +48,8 @@ spec fn is_start_of(
     and every index, each in targets { identical(each.folder, request.folders[index]) }
 }
 
-// A resume has the saved job, targets and results, with the limits on the command line.
+// A resume has the saved job, targets and results, with the limits and any more folders on the
+// command line.
 spec fn is_resume_of(
   request: Resumption,
   rollout: Rollout,
@@ -59,11 +60,21 @@ spec fn is_resume_of(
   recorder.is_on() and any record.resume(path) returned (saved, _) {
     identical(path, request.record)
       and identical(job, saved.job)
-      and identical(targets, saved.targets)
+      and adds_only(targets, saved.targets, request.folders)
       and rollout.continues(saved.rollout)
       and rollout.policy == saved.rollout.policy.with_limits(request.limits)
       and accepts_only(rollout, saved.rollout, targets, request.accepted)
   }
+}
+
+// The earlier targets keep their places, and these folders follow them in order, as new targets.
+spec fn adds_only(targets: [Target], earlier: [Target], folders: [Path]) -> Bool {
+  targets.size == earlier.size + folders.size
+    and identical(targets[..earlier.size], earlier)
+    and every index, folder in folders {
+      identical(targets[earlier.size + index].folder, folder)
+        and targets[earlier.size + index].is_apart_from(earlier)
+    }
 }
 
 // No result is newly accepted unless the user has named a target that had it.
@@ -156,6 +167,10 @@ fn roll_out(
 
   // Even a wave that a signal cut short is judged, so its targets aren't reported as never started.
   claim Rollout.judge.calls.size == runner.run_wave.calls.size
+
+  // No wave changes the result of a target that had already run.
+  claim rollout.groups.outcomes.size >= old rollout.groups.outcomes.size
+    and rollout.groups.outcomes[..old rollout.groups.outcomes.size] == old rollout.groups.outcomes
 
   // No wave starts after a signal.
   claim before runner.run_wave(_, _, _) {
@@ -311,6 +326,14 @@ fn resume(request: Resumption) -> ExitCode {
     is_resume_of(request, rollout, job, targets, recorder)
   }
 
+  // The new targets go to the record first. If that fails, `roll_out` launches nothing.
+  claim before run(_, _, targets, recorder) {
+    request.folders.is_empty()
+      or (last Recorder.amend(_, _, _, added) returned _
+        and identical(added, targets[targets.size - request.folders.size..])
+        and (Journal.add returned _ or recorder.error is not none))
+  }
+
   // A refusal launches nothing and saves nothing.
   claim if fails { run never called and Journal.add never called }
 
@@ -334,6 +357,7 @@ fn resume(request: Resumption) -> ExitCode {
 // Accepts the results of the targets with these labels, and returns those targets' numbers.
 fn accept_all(edit rollout: Rollout, targets: [Target], labels: [Text]) -> List<Int> {
   claim rollout.continues(old rollout) and rollout.policy == old rollout.policy
+  claim rollout.target_count == old rollout.target_count
   claim accepts_only(rollout, old rollout, targets, labels)
 
   var places = List<Int>()

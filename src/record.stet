@@ -71,6 +71,12 @@ pub fn resume(path: Path) -> (SavedRun, Recorder) {
 
 // Checks the folders that a resume would add after a saved run's targets.
 pub fn resolve_new(folders: [Path], earlier: [Target]) -> List<Target> {
+  claim if succeeds {
+    result.size == folders.size and every index, each in result {
+      identical(each.folder, folders[index]) and each.is_apart_from(earlier)
+    }
+  }
+
   if folders.is_empty() { return [] }
 
   var taken: target.Taken = Map()

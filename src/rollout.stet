@@ -123,10 +123,11 @@ pub fn Rollout.judge(edit self, wave: [Outcome]) {
   if not wave.is_empty() { @last_wave_size = wave.size }
 }
 
-// Whether this differs from `earlier` only in its policy and in what's accepted.
+// Whether this differs from `earlier` only in its policy, in what's accepted and in having more
+// targets to start.
 pub spec fn Rollout.continues(self, earlier: Rollout) -> Bool {
   identical(@groups, earlier.groups)
-    and @target_count == earlier.target_count
+    and @target_count >= earlier.target_count
     and @waves_judged == earlier.waves_judged
     and @last_wave_size == earlier.last_wave_size
     and @familiar == earlier.familiar

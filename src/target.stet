@@ -9,6 +9,12 @@ pub data Target {
   real_path: Text,  // absolute, with links resolved
 }
 
+// Whether the command can't have run in this folder as one of `earlier`, and the report can't show
+// it as one of them.
+pub spec fn Target.is_apart_from(self, earlier: [Target]) -> Bool {
+  every other in earlier { other.real_path != @real_path and other.label != @label }
+}
+
 pub data Refused { reason: Text }
 
 // What a refusal calls each folder that's a target, by its device and inode.
@@ -45,6 +51,8 @@ pub fn resolve_all(folders: [Path], take taken: Taken = Map()) -> List<Target> {
 
 // Refuses any of `added` that would be taken for one of the `earlier` targets.
 pub fn check_new(added: [Target], earlier: [Target]) {
+  claim succeeds == every target in added { target.is_apart_from(earlier) }
+
   labels = Set.of(earlier.map(each => copy each.label))
   real_paths = Set.of(earlier.map(each => copy each.real_path))
   for target in added {
