@@ -87,4 +87,6 @@ None.
 - A signal ends fanfold by that signal even where exit 5 applies, as it does with exit 4.
 - A record that was cut short, added to or changed by anything else is damaged, and none of it is
   used. Only what an unfinished update left at its end is ignored.
+- Once a resume has saved any folder, limit or accepted result, a fanfold from before folders could be
+  added refuses that record as damaged.
 - A `--show` doesn't count as running the record, so a `--resume` waits up to 5 s for it to read.

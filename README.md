@@ -5,7 +5,7 @@ a wave disagrees with the earlier ones. It's for Linux.
 
     fanfold [OPTIONS] FOLDER... -- COMMAND [ARGUMENT...]
     fanfold --record FILE [OPTIONS] FOLDER... -- COMMAND [ARGUMENT...]
-    fanfold --resume FILE [--accept TARGET]... [OPTIONS]
+    fanfold --resume FILE [--accept TARGET]... [OPTIONS] [FOLDER...]
     fanfold --show FILE
 
 Build it with `stet release -o out/fanfold`, and put out/ on your PATH.
@@ -141,6 +141,37 @@ just reports. A failure can't be accepted, so raise `--max-failures` to go on pa
 backup, the command runs again wherever it has run since. A record also holds the command that a
 resume will run, so only resume one that you trust.
 
+## Adding folders to a run
+Give a resume the folders that were made since the run began:
+
+    mkdir db-{13,14} && touch db-14/index
+    fanfold --resume add-index.run db-13 db-14
+
+They become targets after all the others, in the order given, even if the run had finished. They get
+the saved command and options, and are judged by the same familiar and accepted results:
+
+    == 11 targets: exit 0
+       db-01 db-03 db-04 db-05 db-06 db-07 db-08 db-09 db-10 db-12 db-13
+       stdout:
+       | added
+
+    == 3 targets: exit 0, accepted
+       db-02 db-11 db-14
+       stdout, compared with the most common:
+       - added
+       + index is already there
+
+    Finished after 4 waves: 14 of 14 run, 0 failed (limit 0), 0 unfamiliar (limit 0).
+
+They're found from the current directory, and saved before anything is launched, so a later
+`--resume` or `--show` has them from any directory. If a count is over its limit, they're still saved,
+and are listed as never started.
+
+Name only the new folders. A resume is refused, and saves nothing, if one is missing or is already a
+target, by any spelling or link. It's also refused if one is written just as an earlier target was,
+so from another directory give a longer path, such as `../east/db-01`. **Targets are known by their
+real paths,** so if you rename one and add it under its new name, the command runs there again.
+
 ## Timeouts
 One core reads and masks a whole wave's output, so a command may wait on its pipe. Time that fanfold
 spends on other targets' output doesn't count toward its `--timeout`. All other time since its launch
@@ -176,17 +207,21 @@ tested.
   wave follows one that a signal cut short. Only a signal that really came does that. Noticing every
   signal is only tested.
 - **One fanfold starts the command at most once for a target,** in that target's folder. The targets
-  are the folders that were read from the command line or the record, in order. A launch is repeated
-  only if the system refused it for a shortage, so that it didn't run. Refusing a folder that's named
-  twice is only tested.
+  are the folders that were read from the record, if it's a resume, and then from the command line,
+  in order. A launch is repeated only if the system refused it for a shortage, so that it didn't run.
+  Refusing a folder that's named twice on one command line is only tested.
+- **Adding folders changes no earlier target's result,** in the resume that adds them. No added target
+  has the real path that was saved for an earlier one, or is written the same. Nothing is launched
+  until the update for them has been added to the record. What that update holds, that later resumes
+  read it back, and noticing a link to an earlier target that was moved are only tested.
 - **A recorded wave starts only once it has been added to the record,** and none starts after an
   update has failed. Each write of an update is synced before the next. A resume reads the record
   under an exclusive lock, and goes on just after the last target that the record says may have been
   launched. That the lock is kept, and that the file gives back what was added, even after a kill or
   a power cut, are only tested. So it's only tested that no target runs twice across resumes.
 - **Every target gets the command as it was parsed, or as it was read from the record,** and only
-  just after its folder was seen to have the same real path as when the run began. A link could still
-  change between that look and the start.
+  just after its folder was seen to have the same real path as when it became a target. A link could
+  still change between that look and the start.
 - **Failures and unfamiliar results are counted exactly,** with the familiar result chosen as above.
   Unless a signal comes or the record can't be updated, the next wave starts exactly when targets
   remain and neither count is over its limit. With the default limits and nothing accepted, that's
@@ -221,6 +256,6 @@ Besides the jobs named above:
   cut is tested on a simulated disk, and relies on the disk writing a sector whole or not at all.
 
 src/main.tests runs the whole program on a simulated machine. It compares generated runs of up to 30
-targets, and their resumes, with a simple model. It checks that every target is accounted for under
-signals, kills, power cuts, disk faults and two resumes at once.
+targets, and resumes that add more, with a simple model. It checks that every target is accounted for
+under signals, kills, power cuts, disk faults and two resumes at once.
 The scripts in test/ run real processes in up to a thousand folders, with every exit code.
