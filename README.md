@@ -191,54 +191,60 @@ closes them, and the service usually dies of SIGPIPE when it next prints. The re
 its output left open", and is a failure whatever the command's exit code.
 
 ## What's proved
-The proofs trust the standard library to start processes and to say how they ended. They say what
-can't go wrong in a run. That a valid command line does start a run, and that it ends, is only
-tested.
+The proofs say what can't go wrong in a run. They trust the standard library to start processes and to
+say how they ended. All of the rules below also rely on these jobs, which are only tested:
 
-- **Every target is in exactly one of the report's lists:** the group for its own result if it was
-  launched, and otherwise the list never started. The report is made from the run as it ended.
-  Turning the lists into text is only tested.
+- **Reading the command line:** its options, its command, and its folders and their names.
+- **Reading and masking output.** So "the same result" means the same output once it's masked.
+- **Saving a run and reading it back,** even after a kill or a power cut. The rules take the record as
+  it was read. It's only tested that a resume or `--show` gets back the right command, folders,
+  options and results, and which results were accepted.
+- **Turning the report into text.**
+
+These are the rules:
+
+- **Every target is in exactly one of the report's lists:** the group for its own result, or the list
+  never started if fanfold didn't try to launch it. The report is made from the run as it ended.
 - **Different exit statuses are never folded together.** A group holds just the targets with equal
   results. Each result has the exit code or the signal that its own command ended with, even if the
-  command had to be stopped. The words for a status, the reasons for a failed launch, and getting a
-  command's output into its result are only tested.
+  command had to be stopped. The reason that's given for a failed launch is only tested.
 - **A wave starts only after each earlier one was judged,** with a result for every target. It
-  begins with the first target that hasn't been judged. Processes are started only in waves, and no
-  wave follows one that a signal cut short. Only a signal that really came does that. Noticing every
+  begins with the first target that hasn't been judged, and no process is started outside a wave.
+- **Only a signal cuts a wave short,** and that fanfold then starts no more waves. Noticing every
   signal is only tested.
-- **One fanfold starts the command at most once for a target,** in that target's folder. The targets
-  are the folders that were read from the record, if it's a resume, and then from the command line,
-  in order. A launch is repeated only if the system refused it for a shortage, so that it didn't run.
-  Refusing a folder that's named twice on one command line is only tested.
-- **Adding folders changes no earlier target's result,** in the resume that adds them. No added target
-  has the real path that was saved for an earlier one, or is written the same. Nothing is launched
-  until the update for them has been added to the record. What that update holds, that later resumes
-  read it back, and noticing a link to an earlier target that was moved are only tested.
-- **A recorded wave starts only once it has been added to the record,** and none starts after an
-  update has failed. Each write of an update is synced before the next. A resume reads the record
-  under an exclusive lock, and goes on just after the last target that the record says may have been
-  launched. That the lock is kept, and that the file gives back what was added, even after a kill or
-  a power cut, are only tested. So it's only tested that no target runs twice across resumes.
-- **Every target gets the command as it was parsed, or as it was read from the record,** and only
-  just after its folder was seen to have the same real path as when it became a target. A link could
-  still change between that look and the start.
+- **Each wave has the size that `--first`, `--growth` and `--max-wave` ask for,** unless fewer
+  targets remain.
 - **Failures and unfamiliar results are counted exactly,** with the familiar result chosen as above.
   Unless a signal comes or the record can't be updated, the next wave starts exactly when targets
   remain and neither count is over its limit. With the default limits and nothing accepted, that's
-  only while every target so far has succeeded with the very same result.
+  only while every target so far has succeeded with the same result. Noticing that output was left
+  open is only tested.
+- **One fanfold starts the command at most once for a target.** The targets are the record's, if it's
+  a resume, and then the command line's, in order. A launch is tried again only if the system refused
+  it for a shortage, so that nothing ran. Refusing a folder that's named twice on one command line is
+  only tested.
+- **Every target gets the run's command, word for word, in its own folder.** It starts only after
+  fanfold has seen that the folder still has the same real path. A link could still change between
+  that look and the start.
+- **A recorded wave starts only once it has been added to the record,** with each write synced to the
+  disk. None starts after an update has failed.
+- **A resume goes on just after the last target that the record says may have been launched.** It
+  locks the record before reading it. Keeping that lock is only tested, and so is the rule that no
+  target runs twice across resumes.
+- **Adding folders changes no earlier target's result,** in the resume that adds them. No added target
+  has an earlier one's saved real path, or is written the same. Nothing is launched until the record
+  has been updated for them. Noticing a link to an earlier target that was moved is only tested.
 - **A failure is never accepted,** and `--accept` accepts only the results of the targets that it
-  names. A resume that's refused launches nothing and adds nothing to the record. `--show` starts no
-  process. That it changes no file, and that accepted results and new limits are kept for the next
-  resume, are only tested.
-- **Each wave has the size that `--first`, `--growth` and `--max-wave` ask for,** unless fewer
-  targets remain. Those options and the two limits are followed as they were parsed. The parsing is
-  only tested.
+  names. That it does accept them is only tested.
+- **A resume that's refused launches nothing and adds nothing to the record.** `--show` starts no
+  process. That it changes no file is only tested.
 - **A run that ends by itself has the exit code in the table:** 5 if the record couldn't be updated,
-  or else 4 if the report wasn't written, and otherwise 0, 1 or 3. So 0 means that every target ran
-  and exited with 0, that no result had its output left open, and that all had the same result or an
-  accepted one, but for as many as `--max-unfamiliar` allows. A refused folder or record gives 2.
-  Noticing that output was left open, exit 2 for a wrong command line, and ending by a signal are
-  only tested.
+  or else 4 if the report wasn't written, and otherwise 0, 1 or 3. A refused folder or record gives 2.
+  Exit 2 for a wrong command line, and ending by a signal, are only tested.
+- **Exit 0 means that every target ran and succeeded.** All of them had the same result or an accepted
+  one, except for as many as `--max-unfamiliar` allows.
+
+That a valid command line does start a run, and that the run ends, is only tested.
 
 ## What's checked on every run
 That all of a wave's commands have ended before it's judged, or have been given up on after SIGKILL.
