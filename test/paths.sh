@@ -23,3 +23,53 @@ expect_report << END
 Finished after 1 wave: 1 of 1 run, 0 failed (limit 0), 0 unfamiliar (limit 0).
 END
 [ -e svc/outer.log ] && [ ! -e svc/releases/inner.log ] || fail 'the wrong logs were removed'
+
+# A script that prints its own path has one result, through links and across a resume.
+mkdir -p app-1/releases/1.4.2 app-2/releases/1.4.2 app-3/releases/0.9.0 db-1 db-2 db-3 db-4
+for app in app-*; do ln -s "releases/$(ls "$app/releases")" "$app/current"; done
+for folder in app-*/current db-*; do
+  printf '#!/bin/sh\necho "$0: done"\ntest ! -e locked\n' > "$folder/migrate"
+  chmod +x "$folder/migrate"
+done
+touch db-2/locked
+
+expect_exit 3 --record run --first 2 db-1/ db-2/ db-3/ -- ./migrate
+expect_report << END
+== 1 target: exit 0
+   db-1/
+   stdout:
+   | {path}/./migrate: done
+
+== 1 target: exit 1
+   db-2/
+   stdout: same as the most common
+
+== 1 target: never started
+   db-3/
+
+Halted after 1 wave: 2 of 3 run, 1 failed (limit 0), 0 unfamiliar (limit 0).
+END
+
+expect_exit 1 --resume run --max-failures 1 ./db-4
+expect_report << END
+== 3 targets: exit 0
+   db-1/ db-3/ ./db-4
+   stdout:
+   | {path}/./migrate: done
+
+== 1 target: exit 1
+   db-2/
+   stdout: same as the most common
+
+Finished after 2 waves: 4 of 4 run, 1 failed (limit 1), 0 unfamiliar (limit 0).
+END
+
+expect_exit 0 app-*/current db-1 -- ./migrate
+expect_report << END
+== 4 targets: exit 0
+   app-1/current app-2/current app-3/current db-1
+   stdout:
+   | {path}/./migrate: done
+
+Finished after 2 waves: 4 of 4 run, 0 failed (limit 0), 0 unfamiliar (limit 0).
+END
