@@ -3,6 +3,7 @@ import children { Children }
 import exec
 import io
 import sockets { SignalQueue }
+import system
 import tasks
 import unix { SignalKind }
 import ./capture { Capture }
@@ -143,12 +144,13 @@ fn Runner.launch_when_possible(
     every exec.start(_, _) returned earlier { earlier is :failed(:too_many) }
   }
 
-  // The command runs in this target's folder.
+  // The command starts at this target's real path. Its PWD and a script's own path are made from
+  // that, so no other spelling will do.
   claim before exec.start(_, options) {
-    options.folder is some(folder) and identical(folder, target.folder)
+    options.folder is some(folder) and identical(folder, system.any_path(target.real_path))
   }
 
-  // That path has just been seen to lead where it did when the folders were checked.
+  // The path that the user wrote has just been seen to still lead there.
   claim before exec.start(_, _) {
     last io.real_path(path) returned found
       and identical(path, target.folder)

@@ -73,3 +73,49 @@ expect_report << END
 
 Finished after 2 waves: 4 of 4 run, 0 failed (limit 0), 0 unfamiliar (limit 0).
 END
+
+# A script sees just its real folder, for every spelling from every working directory, whether the
+# folder came with the run, waited for a resume or was added by one.
+top=$(pwd -P)
+real="$top/real dir/app"
+mkdir -p "$real/sub" first away/deep
+ln -s "real dir" parent
+ln -s "$real" link
+ln -s "$real/sub" below
+printf '#!/bin/sh\necho "$0 $PWD $FANFOLD_PATH" > "$FANFOLD_PATH/seen"\n[ ! -e locked ]\n' |
+  tee first/look > "$real/look"
+chmod +x first/look "$real/look"
+touch first/locked
+
+expect_seen() {
+  [ "$(cat "$real/seen")" = "$real/./look $real $real" ] || fail "$1: $(cat "$real/seen")"
+  rm "$real/seen"
+}
+
+# Takes a working directory, and the folder as it's written from there.
+try_spelling() {
+  cd "$1"
+  expect_exit 0 "$2" -- ./look
+  expect_seen "$2 from $1"
+
+  expect_exit 3 --record "$top/waited" --first 1 "$top/first" "$2" -- ./look
+  expect_exit 1 --record "$top/added" "$top/first" -- ./look
+  expect_exit 1 --resume "$top/added" --max-failures 1 "$2"
+  expect_seen "$2 added from $1"
+
+  cd "$top/away"
+  expect_exit 1 --resume ../waited --max-failures 1
+  expect_seen "$2 resumed from $1"
+  rm ../waited ../added
+}
+
+for name in 'real dir/app' parent/app link below/.. link/sub/.. 'real dir//app'; do
+  for ending in '' / /. //; do
+    try_spelling "$top" "$name$ending"
+    try_spelling "$top" "./$name$ending"
+    try_spelling "$top/away/deep" "../../$name$ending"
+    try_spelling "$top/away" "$top/$name$ending"
+  done
+done
+try_spelling "$top/link" .
+try_spelling "$top/below" ..
