@@ -21,6 +21,8 @@ None.
 12. A command line that's refused launches nothing, and leaves the record unchanged: it saves no
     folder, no limit and no accepted result.
 13. Adding folders to a run changes no earlier target's result.
+14. Where a command works, and what a script sees as its own path, depend on the target's real folder
+    and never on how it was written.
 
 ## Other rules
 - Every folder is checked before anything runs. One that's missing, or is named twice by any spelling

@@ -40,8 +40,11 @@ Progress goes to standard error, and this report to standard output:
     Halted after 2 waves: 9 of 20 run, 1 failed (limit 0), 0 unfamiliar (limit 0).
 
 The command runs in each folder with no shell and no input. FANFOLD_NAME has the folder's name, and
-FANFOLD_PATH its real path. A *result* is how the command ended, with its masked standard output and
-standard error. A *failure* is any ending but exit 0, or any result "with its output left open".
+FANFOLD_PATH its real path. The command starts at that path however you wrote the folder, so a script
+that's run as `./migrate` sees itself as `{path}/./migrate`.
+
+A *result* is how the command ended, with its masked standard output and standard error. A *failure*
+is any ending but exit 0, or any result "with its output left open".
 
 A run has one *familiar* result: the most common success of the first wave that has any, or the
 earliest of those that tie. It stays the same even if another comes to outnumber it. Every target
@@ -223,9 +226,9 @@ These are the rules:
   a resume, and then the command line's, in order. A launch is tried again only if the system refused
   it for a shortage, so that nothing ran. Refusing a folder that's named twice on one command line is
   only tested.
-- **Every target gets the run's command, word for word, in its own folder.** It starts only after
-  fanfold has seen that the folder still has the same real path. A link could still change between
-  that look and the start.
+- **Every target gets the run's command, word for word, at its folder's real path.** It starts only
+  after fanfold has seen that the path you wrote still leads there. A folder could still be swapped
+  between that look and the start. What a script sees as its own path is only tested.
 - **A recorded wave starts only once it has been added to the record,** with each write synced to the
   disk. None starts after an update has failed.
 - **A resume goes on just after the last target that the record says may have been launched.** It

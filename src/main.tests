@@ -43,7 +43,7 @@ fn run_in(folders: Str, options: Str) -> CommandResult {
   run_command("{options} {folders} -- maintain")
 }
 
-// Returns the folder of each command that has been started, in order. A resume gives full paths.
+// Returns the folder of each command that has been started, in order.
 fn started_folders() -> List<Text> {
   Exec.start_settings.filter_map(start => copy (try start.folder).display().trim_prefix("/here/"))
 }

@@ -94,8 +94,7 @@ pub fn resolve_new(folders: [Path], earlier: [Target]) -> List<Target> {
 // whatever its real path leads to now. That's none if it's gone, is closed to us or is a loop of
 // links.
 fn current_stat(earlier: Target) -> io.Stat? {
-  path = system.any_path(earlier.real_path)
-  io.stat(path) catch io.Error { reason: :denied | :invalid, .. } { none }
+  io.stat(earlier.real_folder()) catch io.Error { reason: :denied | :invalid, .. } { none }
 }
 
 // These are saved as one event, so a kill can't keep some of them and lose the rest.

@@ -278,7 +278,7 @@ fn launch(job: Job, target: Target) -> exec.StartResult {
   options = exec.Start {
     output: :pipe,
     error: :pipe,
-    folder: target.folder,
+    folder: target.real_folder(),
     env: [
       exec.Variable { name: "FANFOLD_NAME", value: target.name },
       exec.Variable { name: "FANFOLD_PATH", value: target.real_path },

@@ -1,5 +1,6 @@
 // The folders that the command runs in.
 import io
+import system
 import ./printable
 
 pub data Target {
@@ -8,6 +9,8 @@ pub data Target {
   name: Text,       // the last part of the label
   real_path: Text,  // absolute, with links resolved
 }
+
+pub fn Target.real_folder(self) -> Path { system.any_path(@real_path) }
 
 // Whether the command can't have run in this folder as one of `earlier`, and the report can't show
 // it as one of them.
