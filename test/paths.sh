@@ -119,3 +119,19 @@ for name in 'real dir/app' parent/app link below/.. link/sub/.. 'real dir//app';
 done
 try_spelling "$top/link" .
 try_spelling "$top/below" ..
+
+# Nor does it matter if the working directory has been removed. A link is still followed from there.
+mkdir -p "$top/gone/deeper"
+cd "$top/gone/deeper"
+rm -r "$top/gone"
+from_removed() { "$PROGRAM" "$@" > "$top/out" 2>&1 || [ $? != 2 ] || fail "$(cat "$top/out")"; }
+from_removed ../../link -- ./look
+expect_seen 'from a removed folder'
+from_removed --record "$top/run-gone" --first 1 ../../first ../../link -- ./look
+cd "$top"
+cp run-gone run-turned
+expect_exit 1 --resume run-gone --max-failures 1
+expect_seen 'recorded from a removed folder'
+ln -sfn away link
+expect_exit 1 --resume run-turned --max-failures 1
+expect_group "1 target: couldn't launch: its path now leads elsewhere" ../../link
