@@ -229,23 +229,23 @@ fn outcomes_of(results: [SavedResult], edit numbers: Map<Outcome, Size>) -> List
 
 fn saved_form(live: Target) -> SavedTarget {
   Target { label, name, real_path, .. } = live
-  folder = if label.starts_with("/") { copy label } else { absolute(label, io.real_path(".")) }
+  folder = if label.starts_with("/") { copy label } else { absolute(label) }
   SavedTarget { label, folder, name, real_path }
 }
 
 // Links stay unresolved, so that a resume notices one that has been turned elsewhere. But a leading
-// `..` is resolved, or the folder would be lost along with the working directory, which has no
-// links.
-fn absolute(relative: Str, working_directory: Str) -> Text {
-  var names = working_directory.split('/').filter(name => name != "")
-  var is_leading = true
-  for name in relative.split('/') {
-    if name is "" | "." { continue }
-    is_leading = is_leading and name == ".."
-    if is_leading { _ = names.pop() } else { names.push(name) }
-  }
+// `..` is resolved, or the folder would be lost along with the working directory, which may even
+// have gone already.
+fn absolute(relative: Str) -> Text {
+  (start, rest) = split_after_parents(relative)
+  io.real_path(system.any_path(start)).trim_suffix("/") + "/" + rest
+}
 
-  "/" + names.join("/")
+// Returns the folder that a relative path's leading `..` names climb to, and the path from there.
+fn split_after_parents(relative: Str) -> (Text, Text) {
+  names = relative.split('/').filter(name => name is not "" | ".")
+  parents = names.find_where(name => name != "..") else names.size
+  ("." + "/..".repeat(parents), names[parents..].join("/"))
 }
 
 fn restored(saved: SavedTarget) -> Target {
@@ -253,6 +253,7 @@ fn restored(saved: SavedTarget) -> Target {
   Target { label, folder: system.any_path(folder), name, real_path }
 }
 
-expect absolute(each("srv/api", "./srv//api/"), "/home") == "/home/srv/api"
-expect absolute("../link/../api", "/srv/old") == "/srv/link/../api"
-expect absolute(each(".", "../.."), "/") == "/"
+expect split_after_parents(each("srv/api", "./srv//api/")) == (".", "srv/api")
+expect split_after_parents("../link/../api") == ("./..", "link/../api")
+expect split_after_parents(".") == (".", "")
+expect split_after_parents("../..") == ("./../..", "")
