@@ -52,6 +52,28 @@ expect_line '== 200 targets: exit 0'
 expect_line '   | {name} is up'
 expect_line '   | no cache in {path}'
 
+# The name of the folder that a link leads to isn't masked, so a stale service shows.
+for app in 1:1.4.2 2:1.4.2 3:0.9.0; do
+  mkdir -p "app-${app%:*}/releases/${app#*:}"
+  ln -s "releases/${app#*:}" "app-${app%:*}/current"
+  echo "version ${app#*:}" > "app-${app%:*}/current/VERSION"
+done
+expect_exit 1 app-*/current -- cat VERSION
+expect_report << END
+== 2 targets: exit 0
+   app-1/current app-2/current
+   stdout:
+   | version 1.4.2
+
+== 1 target: exit 0, unfamiliar
+   app-3/current
+   stdout, compared with the most common:
+   - version 1.4.2
+   + version 0.9.0
+
+Finished over a limit after 1 wave: 3 of 3 run, 0 failed (limit 0), 1 unfamiliar (limit 0).
+END
+
 # A folder that disappears during the run is a failure of that target.
 expect_exit 1 --first 1 svc-199 svc-200 -- rm -r ../svc-200
 expect_line "== 1 target: couldn't launch: its folder is gone"
