@@ -64,8 +64,8 @@ test "no escape sequence hides the name or the pattern that follows it" (escape:
   expect masked("{code}mysvc-1") == "{code}mysvc-1"
 }
 
-test "a link's name and its folder's name are both masked" {
-  expect without_markers(masker_for("api", "/srv/api-v2").mask("api api-v2")) == `{name} {name}`
+test "a link's name and its real path are masked, but its folder's name isn't" {
+  expect without_markers(masker_for("api", "/srv/v2").mask("api /srv/v2 v2")) == `{name} {path} v2`
 }
 
 test "a placeholder that's printed isn't taken for the name" {
@@ -90,22 +90,26 @@ test "a pattern with no holes keeps a word from being taken for the name" {
   expect masked("db: connected to db", name: "db", patterns: ["to db"]) == `{name}: connected to db`
 }
 
-type Piece = name | path | space | marker | byte(u8)
+type Piece = name | path | part_of_path(u8) | space | marker | byte(u8)
 
+// So no two outputs are folded unless they differ only in those.
 test "putting the name and the path back gives the original" (pieces: List<Piece>) {
+  path = each("/srv/api", "/srv/api/releases/1.4.2", "/srv/blue")
+  parts = path.split('/').list()
   var line = List<u8>()
   for piece in pieces {
     match piece {
       :name => line.extend("api")
-      :path => line.extend("/srv/api")
+      :path => line.extend(path)
+      :part_of_path(pick) => line.extend(parts[Int(pick) % parts.size])
       :space => line.push(' ')
       :marker => line.push(0xff)
       :byte(byte) => line.push(byte)
     }
   }
 
-  shown = without_markers(masker_for("api", "/srv/api").mask(line))
-  expect shown.replace(`{path}`, "/srv/api").replace(`{name}`, "api") == line
+  shown = without_markers(masker_for("api", path).mask(line))
+  expect shown.replace(`{path}`, path).replace(`{name}`, "api") == line
 }
 
 type Shapes = List<Shape> where it.size <= 3

@@ -16,8 +16,8 @@ pub table Symbol | bytes: [u8] {
   invalid        | [0xff]
 }
 
-// The target is a link named db, which leads to /srv/db-2.
-const spellings: [(Symbol, Str); 3] = [(:path, "path"), (:name, "name"), (:folder_name, "name")]
+// The target is a link named db, which leads to /srv/db-2. That folder's name is ordinary text.
+const spellings: [(Symbol, Str); 2] = [(:path, "path"), (:name, "name")]
 
 pub type Kind = number | hex | word | text
 
