@@ -64,7 +64,9 @@ None.
 - A name or a pattern doesn't match inside a longer run of ASCII letters and digits, except that a
   pattern may begin or end there with `{number}`. The end of a terminal's escape sequence of up to 128
   bytes, such as a color code, isn't part of the next word.
-- If a target is a link, its folder's own name is masked too.
+- Saved results are never masked again. So in a record from before a link's folder's name became
+  ordinary text, or before commands started at their real paths, a new result can differ from the
+  familiar one in just that way. `--accept` settles it.
 - In a pattern, braces are ordinary text unless they enclose only letters, which must name a hole.
 - A hole takes at least one character, and ends where the text after it first appears. The leftmost
   match wins, then the longest, and then the earliest pattern, with names last.

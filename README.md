@@ -65,9 +65,11 @@ that result.
 
 A pattern is text with holes, and only the holes are masked. They are `{number}` (digits, with any
 dots between them), `{hex}`, `{word}` (anything but spaces) and `{text}` (anything on the line). Each
-target's name and path are always masked. If a folder's name is also a word that every target prints,
-protect that word with a pattern that has no holes, as in `--mask 'connected to db'`. Give a hole
-some text too, as in `--mask 'commit {hex}'`, since `{hex}` alone also takes a name such as `db`.
+target's name and real path are always masked, as FANFOLD_NAME and FANFOLD_PATH have them. The name
+of the folder that a link leads to is ordinary text. If a target's name is also a word that every
+target prints, protect that word with a pattern that has no holes, as in `--mask 'connected to db'`.
+Give a hole some text too, as in `--mask 'commit {hex}'`, since `{hex}` alone also takes a name such
+as `db`.
 
 | Exit code | Meaning |
 |-|-|

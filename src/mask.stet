@@ -2,7 +2,7 @@
 // compared.
 import system
 import ./pattern { Pattern, Search }
-import ./target { Target, last_part }
+import ./target { Target }
 import ./words
 
 // In masked output, this byte comes before each placeholder, and is doubled where the command
@@ -27,14 +27,9 @@ pub type Masker { patterns: List<Pattern>, spellings: List<Spelling> }
 data Found { end: Size, replacement: List<u8> }
 
 pub fn Masker.new(target: Target, patterns: [Pattern] = []) -> Masker {
-  // If the target is a link, its command may also print the name of the folder that it leads to.
   Masker {
     patterns,
-    spellings: [
-      spelling(target.real_path, "path"),
-      spelling(target.name, "name"),
-      spelling(last_part(target.real_path), "name"),
-    ],
+    spellings: [spelling(target.real_path, "path"), spelling(target.name, "name")],
   }
 }
 

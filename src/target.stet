@@ -75,7 +75,7 @@ fn name_of(label: Str, real_path: Str) -> Text {
   if name is "." | ".." { last_part(real_path) } else { name }
 }
 
-pub fn last_part(path: Str) -> Text {
+fn last_part(path: Str) -> Text {
   copy path.split('/').filter(part => part != "").last() else "/"
 }
 
