@@ -72,3 +72,16 @@ wait
 expect_ran_once svc-*
 expect_exit 0 --show race
 expect_line '== 200 targets: exit 0'
+
+# A target that was renamed is refused under its new name, and through a link.
+mkdir db-1
+expect_exit 0 --record renamed db-1 -- sh -c "$count_runs"
+mv db-1 db-9
+ln -s db-9 db-link
+cp renamed before
+for folder in db-9 db-link; do
+  expect_exit 2 --resume renamed "$folder"
+  grep -qF 'earlier target db-1' err || fail "$folder was refused for another reason: $(cat err)"
+done
+cmp -s renamed before || fail 'refusing a renamed folder changed the record'
+expect_ran_once db-9
