@@ -23,19 +23,25 @@ None.
 13. Adding folders to a run changes no earlier target's result.
 14. Where a command works, and what a script sees as its own path, depend on the target's real folder
     and never on how it was written.
+15. Renaming a target's folder within its disk never lets it be added to the run again, unless that
+    target was recorded before records had inode numbers.
 
 ## Other rules
 - Every folder is checked before anything runs. One that's missing, or is named twice by any spelling
   or link, is refused.
 - A resume refuses a folder that's already a target, whether or not that has run (rule 5). That's one
   at a target's real path, or one that this path now leads to, as by a link that was left after a move.
-  A folder that was just renamed counts as new, and so does one that a target's link was turned to.
+  It's also one with the device and inode numbers that a target had when it was checked or launched
+  (rule 15). If that folder has left its path, the inode number alone is enough, since a disk's device
+  number can change. A folder that a target's link was turned to counts as new.
 - A resume also refuses a different folder that's written just as an earlier target was, as from
   another directory, since the report and `--accept` couldn't tell them apart (rule 1).
 - An earlier target's folder that has gone, or may not be looked at, doesn't stop folders from being
   added. If the disk fails while it's looked at, the resume is refused.
 - A target whose real path has changed by its turn, as when a link was turned elsewhere, fails
-  without being launched. A new folder at the same real path is still that target.
+  without being launched. A new folder at the same real path is still that target, and its inode
+  number is saved before its launch. If that can't be saved, it and the rest of its wave fail
+  unlaunched, as "the system failed".
 - A relative program, such as `./migrate`, is looked up in each target's folder. A command that can't
   be launched is a failure of its target, and isn't in the list never started.
 - The first wave is compared with its own most common success, so first targets that disagree among
@@ -91,6 +97,6 @@ None.
 - A signal ends fanfold by that signal even where exit 5 applies, as it does with exit 4.
 - A record that was cut short, added to or changed by anything else is damaged, and none of it is
   used. Only what an unfinished update left at its end is ignored.
-- Once a resume has saved any folder, limit or accepted result, a fanfold from before folders could be
-  added refuses that record as damaged.
+- A fanfold from before records had inode numbers refuses one that has any as damaged. One from before
+  folders could be added also refuses any that a resume has saved a limit or an accepted result in.
 - A `--show` doesn't count as running the record, so a `--resume` waits up to 5 s for it to read.

@@ -174,8 +174,21 @@ and are listed as never started.
 
 Name only the new folders. A resume is refused, and saves nothing, if one is missing or is already a
 target, by any spelling or link. It's also refused if one is written just as an earlier target was,
-so from another directory give a longer path, such as `../east/db-01`. **Targets are known by their
-real paths,** so if you rename one and add it under its new name, the command runs there again.
+so from another directory give a longer path, such as `../east/db-01`.
+
+**A target that was renamed or moved within its disk is refused too,** whether or not it has run. The
+record knows it by its inode number, and the refusal names the earlier target.
+
+- **A new folder may be refused wrongly,** if it has the inode number of a target that was removed,
+  remade or moved, even on another disk. Disks soon reuse those numbers. Check that it isn't that
+  target. Then give it a run of its own, or replace it with a copy, which gets another number:
+  `mv db-13 db-13.old && cp -a db-13.old db-13`.
+- **Some folders can't be noticed,** and the command runs there again if you add one. They are a copy
+  of a target, a target that was moved to another disk or is on one that doesn't keep its inode
+  numbers, and a renamed target that an older fanfold recorded without its number. Nor is a target's
+  replacement noticed once it's renamed, unless the command was started in it.
+- **Only added folders are checked.** Whatever is at a waiting target's real path is that target, even
+  a folder that has already had its turn under another name.
 
 ## Timeouts
 One core reads and masks a whole wave's output, so a command may wait on its pipe. Time that fanfold
@@ -237,8 +250,10 @@ These are the rules:
   locks the record before reading it. Keeping that lock is only tested, and so is the rule that no
   target runs twice across resumes.
 - **Adding folders changes no earlier target's result,** in the resume that adds them. No added target
-  has an earlier one's saved real path, or is written the same. Nothing is launched until the record
-  has been updated for them. Noticing a link to an earlier target that was moved is only tested.
+  has an earlier one's saved real path or saved device and inode numbers, or is written the same.
+  Nothing is launched until the record has been updated for them. Finding and saving those numbers is
+  only tested, and so is noticing a target whose disk has a new device number, or a link to one that
+  was moved.
 - **A failure is never accepted,** and `--accept` accepts only the results of the targets that it
   names. That it does accept them is only tested.
 - **A resume that's refused launches nothing and adds nothing to the record.** `--show` starts no

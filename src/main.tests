@@ -1130,6 +1130,28 @@ test "a folder that's remade just before its launch is known even after a kill" 
   })
 }
 
+test "a remade folder that can't be saved isn't launched" {
+  with_fleet([Script { steps: [:sleep(1m)] }], () => {
+    process = remake_during_wave()
+    scenarios.set_disk_fault(:full)
+    expect process.wait_for_exit(1m) == 5 and started_folders() == ["srv/a"]
+    expect process.stdout().contains("couldn't launch: the system failed")
+  })
+}
+
+test "a target is known on a disk whose device number has changed" {
+  with_fleet([], () => {
+    expect run_command("--record run srv/a -- maintain").exit_code == 0
+    rename("srv/a", "srv/z")
+    scenarios.main_host().edit_disk(disk => disk.mount("srv"))
+    expect run_command("--resume run srv/z") == refusal(
+      "srv/z: it has the inode number of the run's earlier target srv/a, "
+        + "so it may be that folder, renamed"
+    )
+    expect run_command("--resume run srv/b").exit_code == 0
+  })
+}
+
 test "folders that can't be saved aren't launched" {
   with_fleet([], () => {
     before = outcome_of("--record run srv/a -- maintain")

@@ -9,14 +9,27 @@ import ./policy { NewLimits, Policy }
 import ./printable
 import ./rollout { Rollout }
 import ./runner { Job }
-import ./target { Target }
+import ./target { FolderId, Target }
 
 data Beginning { job: Job, policy: Policy, targets: List<SavedTarget> }
 
 // A Target, with a folder that doesn't depend on the working directory.
-data SavedTarget { label: Text, folder: Text, name: Text, real_path: Text }
+data SavedTarget {
+  label: Text,
+  folder: Text,
+  name: Text,
+  real_path: Text,
+  ids: List<FolderId> = [],
+}
 
-type Event = wave_began(size: Size) | wave_ended(results: List<SavedResult>) | amended(Amendment)
+type Event =
+  | wave_began(size: Size)
+  | wave_ended(results: List<SavedResult>)
+  | amended(Amendment)
+  | remade(Remade)
+
+// The folder that a target was about to be launched in, if that wasn't the one that was checked.
+data Remade { label: Text, id: FolderId }
 
 // What a resume changed. Targets are numbered from 0.
 data Amendment { limits: NewLimits, accepted: List<Int>, added: List<SavedTarget> = [] }
@@ -35,6 +48,7 @@ pub data SavedRun { job: Job, targets: List<Target>, rollout: Rollout }
 pub type Recorder {
   journal: Journal?,
   numbers: Map<Outcome, Size> = Map(),
+  remade: Set<Remade> = Set(),  // A launch may be tried many times, but each is saved just once.
   // Why the record couldn't be updated. Nothing is added after that, since it would follow a gap.
   pub readonly error: io.Error? = none,
 }
@@ -79,22 +93,37 @@ pub fn resolve_new(folders: [Path], earlier: [Target]) -> List<Target> {
 
   if folders.is_empty() { return [] }
 
-  var taken: target.Taken = Map()
+  var taken: target.Taken = Map(), lost_inodes = Map<Int, Text>()
   for each in earlier {
-    stat = current_stat(each) else continue
-    taken[(stat.device, stat.inode)] = "the run's earlier target {printable.word(each.label)}"
+    current = current_id(each)
+    if current is some(id) {
+      taken[id] = "the run's earlier target {printable.word(each.label)}"
+    }
+
+    for id in each.ids {
+      if current?.inode != id.inode { lost_inodes[id.inode] = each.label }
+    }
   }
 
   added = target.resolve_all(folders, taken)
   target.check_new(added, earlier)
+
+  // A disk can have another device number after a restart. So a folder that has left its path is
+  // looked for by its inode alone.
+  for each in added {
+    for id in each.ids {
+      if lost_inodes.get(id.inode) is some(owner) { target.refuse_as_renamed(each.label, owner) }
+    }
+  }
+
   added
 }
 
-// Inodes aren't saved, since a removed folder's is soon given to a new one. So an earlier target is
-// whatever its real path leads to now. That's none if it's gone, is closed to us or is a loop of
-// links.
-fn current_stat(earlier: Target) -> io.Stat? {
-  io.stat(earlier.real_folder()) catch io.Error { reason: :denied | :invalid, .. } { none }
+// What an earlier target's real path leads to now. That's none if it's gone, is closed to us or is
+// a loop of links.
+fn current_id(earlier: Target) -> FolderId? {
+  stat = io.stat(earlier.real_folder()) catch io.Error { reason: :denied | :invalid, .. } { none }
+  target.id_of(try stat)
 }
 
 // These are saved as one event, so a kill can't keep some of them and lose the rest.
@@ -110,6 +139,17 @@ pub fn Recorder.begin_wave(edit self, size: Size) -> Bool {
   }
 
   @add(:wave_began(size))
+  @error is none
+}
+
+// Returns whether the target may be launched, which is only once the record knows the folder that's
+// now at its real path. Otherwise one that was remade could be renamed and added after its turn.
+pub fn Recorder.begin_launch(edit self, next: Target) -> Bool {
+  if @journal is none or next.ids.is_empty() { return @error is none }
+  folder = next.real_folder()
+  stat = io.stat(folder) else fail io.error(folder, :missing)
+  found = Remade { label: next.label, id: target.id_of(stat) }
+  if not next.ids.has(found.id) and @remade.add(found) { @add(:remade(found)) }
   @error is none
 }
 
@@ -148,9 +188,14 @@ fn naming<T: Owned>(path: Path, use: fn() -> T fails journal.Problem | io.Error)
 fn parse(contents: [u8]) -> (SavedRun, Map<Outcome, Size>) {
   var at = 0
   beginning = bytes.try_decode_at<Beginning>(contents, edit at) else fail journal.Problem.damaged
-  var events = List<Event>()
+
+  // Remade folders are set aside, so that each wave's end comes just after its beginning.
+  var events = List<Event>(), later_ids = Map<Text, List<FolderId>>()
   while at < contents.size {
-    events.push(bytes.try_decode_at<Event>(contents, edit at) else fail journal.Problem.damaged)
+    match bytes.try_decode_at<Event>(contents, edit at) else fail journal.Problem.damaged {
+      :remade(found) => later_ids.get_or_insert(found.label, []).push(found.id)
+      event => events.push(event)
+    }
   }
 
   var numbers = Map<Outcome, Size>()
@@ -158,6 +203,10 @@ fn parse(contents: [u8]) -> (SavedRun, Map<Outcome, Size>) {
   var targets = beginning.targets.map(each => restored(each))
   for event in events {
     if event is :amended(amendment) { targets += amendment.added.map(each => restored(each)) }
+  }
+
+  for edit each in targets {
+    if later_ids.get(each.label) is some(ids) { each.ids.extend(ids) }
   }
 
   (SavedRun { job: beginning.job, targets, rollout }, numbers)
@@ -195,7 +244,7 @@ fn replay(beginning: Beginning, events: [Event], edit numbers: Map<Outcome, Size
         prove outcomes.size == launched_by(events, index)
         rollout.judge(outcomes)
       }
-      :wave_ended(_) => {}
+      :wave_ended(_) | :remade(_) => {}
       :amended(amendment) => {
         rollout.add_targets(amendment.added.size)
         rollout.change_limits(amendment.limits)
@@ -228,9 +277,9 @@ fn outcomes_of(results: [SavedResult], edit numbers: Map<Outcome, Size>) -> List
 }
 
 fn saved_form(live: Target) -> SavedTarget {
-  Target { label, name, real_path, .. } = live
+  Target { label, name, real_path, ids, .. } = live
   folder = if label.starts_with("/") { copy label } else { absolute(label) }
-  SavedTarget { label, folder, name, real_path }
+  SavedTarget { label, folder, name, real_path, ids }
 }
 
 // Links stay unresolved, so that a resume notices one that has been turned elsewhere. But a leading
@@ -249,8 +298,8 @@ fn split_after_parents(relative: Str) -> (Text, Text) {
 }
 
 fn restored(saved: SavedTarget) -> Target {
-  SavedTarget { label, folder, name, real_path } = saved
-  Target { label, folder: system.any_path(folder), name, real_path }
+  SavedTarget { label, folder, name, real_path, ids } = saved
+  Target { label, folder: system.any_path(folder), name, real_path, ids }
 }
 
 expect split_after_parents(each("srv/api", "./srv//api/")) == (".", "srv/api")

@@ -11,6 +11,7 @@ import ./mask { Masker }
 import ./outcome { Outcome, Status, Stopped }
 import ./pattern { Pattern }
 import ./pipes { Pipes }
+import ./record { Recorder }
 import ./target { Target }
 
 pub data Job {
@@ -63,7 +64,12 @@ pub spec fn is_received(interruption: SignalKind?, earlier: SignalKind?) -> Bool
 }
 
 // Launches the targets in order, and returns once all of their commands have ended.
-pub fn run_wave(job: Job, targets: [Target], signals: SignalQueue) -> WaveResult {
+pub fn run_wave(
+  job: Job,
+  targets: [Target],
+  edit recorder: Recorder,
+  signals: SignalQueue,
+) -> WaveResult {
   claim result.outcomes.size <= targets.size
   claim if result.interruption is none { result.outcomes.size == targets.size }
   claim is_received(result.interruption, none)
@@ -74,7 +80,7 @@ pub fn run_wave(job: Job, targets: [Target], signals: SignalQueue) -> WaveResult
   }
 
   // The targets are taken in order, and each child is known by its target's place in the wave.
-  claim before Runner.launch_when_possible(_, _, target, _) {
+  claim before Runner.launch_when_possible(_, _, target, _, _) {
     targets.get(Runner.launch_when_possible.calls.size) is some(next) and identical(target, next)
   }
 
@@ -103,7 +109,7 @@ pub fn run_wave(job: Job, targets: [Target], signals: SignalQueue) -> WaveResult
     invariant Runner.launch_when_possible.calls.size == launched
       and not Runner.launch_when_possible returned none
 
-    started = runner.launch_when_possible(job, target, signals) else break
+    started = runner.launch_when_possible(job, target, edit recorder, signals) else break
     runner.add(job, target, started)
 
     // A wide wave takes seconds to launch, and its first commands mustn't wait that long on a full
@@ -133,6 +139,7 @@ fn Runner.launch_when_possible(
   edit self,
   job: Job,
   target: Target,
+  edit recorder: Recorder,
   signals: SignalQueue,
 ) -> exec.StartResult? {
   claim @runs.size == old @runs.size and has_own_endings(@runs, old @runs)
@@ -165,7 +172,7 @@ fn Runner.launch_when_possible(
   loop {
     @note(signals.next(wait: 0s))
     if @interruption is not none { return none }
-    started = launch(job, target)
+    started = launch(job, target, edit recorder)
     if started is not :failed(:too_many) or @running.is_empty() { return started }
     @handle_events(signals)
   }
@@ -267,13 +274,14 @@ fn Run.finish(take self, is_stderr_unfinished: Bool) -> Outcome {
   }
 }
 
-fn launch(job: Job, target: Target) -> exec.StartResult {
-  // A link may have been changed since the run began, even to a folder that has had its turn.
-  real_path = io.real_path(target.folder) catch e {
+fn launch(job: Job, target: Target, edit recorder: Recorder) -> exec.StartResult {
+  {
+    // A link may have been changed since the run began, even to a folder that has had its turn.
+    if io.real_path(target.folder) != target.real_path { return :failed(:changed) }
+    if not recorder.begin_launch(target) { return :failed(:other) }
+  } catch e {
     return :failed(if e.reason is :missing { :not_folder } else { e.reason })
   }
-
-  if real_path != target.real_path { return :failed(:changed) }
 
   options = exec.Start {
     output: :pipe,

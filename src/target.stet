@@ -8,20 +8,32 @@ pub data Target {
   folder: Path,
   name: Text,       // the last part of the label
   real_path: Text,  // absolute, with links resolved
+  // The folder that was there when it was checked, and any other that was there at its launch. An
+  // old record has none.
+  ids: List<FolderId> = [],
 }
+
+// A folder keeps this when it's renamed within its disk. Once it's removed, a new one may get it.
+pub data FolderId { device: Int, inode: Int }
+
+pub fn id_of(stat: io.Stat) -> FolderId { FolderId { device: stat.device, inode: stat.inode } }
 
 pub fn Target.real_folder(self) -> Path { system.any_path(@real_path) }
 
 // Whether the command can't have run in this folder as one of `earlier`, and the report can't show
 // it as one of them.
 pub spec fn Target.is_apart_from(self, earlier: [Target]) -> Bool {
-  every other in earlier { other.real_path != @real_path and other.label != @label }
+  every other in earlier {
+    other.real_path != @real_path
+      and other.label != @label
+      and every id in @ids { not other.ids.has(id) }
+  }
 }
 
 pub data Refused { reason: Text }
 
-// What a refusal calls each folder that's a target, by its device and inode.
-pub type Taken = Map<(Int, Int), Text>
+// What a refusal calls each folder that's a target.
+pub type Taken = Map<FolderId, Text>
 
 // Checks all the folders before any is used, so that a slip in the last can't leave a run half
 // done.
@@ -40,13 +52,11 @@ pub fn resolve_all(folders: [Path], take taken: Taken = Map()) -> List<Target> {
     if stat.kind is not :folder { refuse(label, "not a folder") }
 
     // A link or another spelling would have the command run twice in one folder.
-    if taken.get((stat.device, stat.inode)) is some(first) {
-      refuse(label, "the same folder as {first}")
-    }
-
-    taken[(stat.device, stat.inode)] = printable.word(label)
+    id = id_of(stat)
+    if taken.get(id) is some(first) { refuse(label, "the same folder as {first}") }
+    taken[id] = printable.word(label)
     real_path = io.real_path(folder)
-    targets.push(Target { label, folder, name: name_of(label, real_path), real_path })
+    targets.push(Target { label, folder, name: name_of(label, real_path), real_path, ids: [id] })
   }
 
   targets
@@ -58,12 +68,26 @@ pub fn check_new(added: [Target], earlier: [Target]) {
 
   labels = Set.of(earlier.map(each => copy each.label))
   real_paths = Set.of(earlier.map(each => copy each.real_path))
+  var owners = Map<FolderId, Text>()
+  for each in earlier {
+    for id in each.ids { owners[id] = each.label }
+  }
+
   for target in added {
     if real_paths.has(target.real_path) { refuse(target.label, "already a target of this run") }
     if labels.has(target.label) {
       refuse(target.label, "an earlier target is written the same, so give this one another path")
     }
+
+    for id in target.ids {
+      if owners.get(id) is some(owner) { refuse_as_renamed(target.label, owner) }
+    }
   }
+}
+
+pub fn refuse_as_renamed(label: Str, earlier_label: Str) -> never {
+  earlier = "the run's earlier target {printable.word(earlier_label)}"
+  refuse(label, "it has the inode number of {earlier}, so it may be that folder, renamed")
 }
 
 pub fn refuse(label: Str, reason: Str) -> never {

@@ -75,7 +75,7 @@ expect_line '== 200 targets: exit 0'
 
 # A target that was renamed is refused under its new name, and through a link.
 mkdir db-1
-expect_exit 0 --record renamed db-1 -- sh -c "$count_runs"
+expect_exit 0 --record renamed --mask 'pid {number}' db-1 -- sh -c "$count_runs"
 mv db-1 db-9
 ln -s db-9 db-link
 cp renamed before
@@ -85,3 +85,17 @@ for folder in db-9 db-link; do
 done
 cmp -s renamed before || fail 'refusing a renamed folder changed the record'
 expect_ran_once db-9
+
+# So is a folder that was made at a waiting target's path, and had its turn there.
+mkdir db-2 db-3
+expect_exit 0 --record remade --first 1 db-2 db-3 -- sh -c \
+  'echo x >> ran; [ $FANFOLD_NAME = db-3 ] || { mv ../db-3 ../db-old; mkdir ../db-3; }'
+mv db-3 db-8
+expect_exit 2 --resume remade db-8
+grep -qF 'earlier target db-3' err || fail "db-8 was refused for another reason: $(cat err)"
+expect_ran_once db-8
+
+# A copy is a new folder, which is README.md's way past a wrong refusal.
+cp -a db-9 db-copy
+expect_exit 0 --resume renamed db-copy
+expect_group '2 targets: exit 0' 'db-1 db-copy'
