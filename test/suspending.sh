@@ -1,0 +1,36 @@
+#!/bin/bash
+# Ctrl-Z suspends the tool, and the time until `fg` doesn't count toward --timeout.
+set -eu
+. "$(dirname "$0")/helpers.sh"
+mkdir a b c
+
+# Starts the tool in a process group of its own, as an interactive shell does.
+start_job() {
+  set -m
+  "$PROGRAM" "$@" > out 2> err &
+  tool=$!
+  set +m
+}
+
+# Presses Ctrl-Z, and gives `fg` after this many seconds.
+suspend_for() {
+  kill -TSTP -- "-$tool"
+  sleep "$1"
+  grep -q '^State:[[:space:]]*T' "/proc/$tool/status" || fail "Ctrl-Z didn't suspend it"
+  kill -CONT -- "-$tool"
+}
+
+expect_job_exit() {
+  code=0
+  wait "$tool" || code=$?
+  [ "$code" = "$1" ] || fail "exit $code and not $1: $(head -c 4000 out)"
+}
+
+wait_for() { until [ -e "$1" ]; do sleep 0.01; done; }
+
+# These commands fill their pipes while nothing is reading them.
+start_job --timeout 3s a b c -- sh -c 'touch up; sleep 1; seq 100000'
+wait_for c/up
+suspend_for 4
+expect_job_exit 0
+expect_line '== 3 targets: exit 0'
