@@ -695,6 +695,34 @@ test "a command has its timeout, plus the time spent on the others' output" (tal
   })
 }
 
+// Fanfold runs for a while, and is then suspended for a while.
+data Pause { after_ms: PauseStart, seconds: u8 }
+type PauseStart = Int where 1 <= it <= 1500
+type Pauses = List<Pause> where it.size <= 5
+
+test "a command has its timeout, plus the time that fanfold is suspended" (pauses: Pauses) {
+  // Each of the pauses may add a tenth of a second.
+  allowed = 10s + 1s * pauses.sum(pause => Int(pause.seconds))
+  scripts = [allowed - 100ms, allowed + 100ms * (pauses.size + 1)].map(time => Script {
+    steps: [:sleep(time)],
+  })
+
+  with_fleet(scripts, () => {
+    process = start_command("--timeout 10s srv/a srv/b -- maintain")
+    while started_folders().size < 2 { _ = tasks.yield_now() }
+    for pause in pauses {
+      _ = tasks.sleep(1ms * pause.after_ms)
+      process.signal(:stop)  // The simulated machine has no job control, so this stands for Ctrl-Z.
+      _ = tasks.sleep(1s * Int(pause.seconds))
+      process.signal(:cont)
+    }
+
+    expect process.wait_for_exit(1m) == 1
+    expect process.stdout().contains("== 1 target: exit 0\n   srv/a\n")
+    expect process.stdout().contains("== 1 target: timed out, then killed by SIGTERM\n   srv/b\n")
+  })
+}
+
 test "a recorded run reports as usual, and can be shown again" {
   with_fleet([ok(), Script { code: 1, steps: [:stderr("locked\n")] }], () => {
     recorded = run_command("--record run {six} -- maintain")

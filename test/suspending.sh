@@ -34,3 +34,24 @@ wait_for c/up
 suspend_for 4
 expect_job_exit 0
 expect_line '== 3 targets: exit 0'
+
+# So do these, which keep the tool busy whenever it's running. The pauses add up to twice the timeout.
+start_job --timeout 2s --keep 4 a b c -- sh -c \
+  'touch busy; for _ in $(seq 40); do seq 30000; done; until [ -e go ]; do sleep 0.01; done'
+wait_for c/busy
+for _ in $(seq 8); do suspend_for 0.5; sleep 0.02; done
+touch a/go b/go c/go
+expect_job_exit 0
+
+# A command that hangs still times out, even if the tool never runs for long between pauses.
+start_job --timeout 500ms a -- sh -c 'touch hanging; exec sleep 60'
+wait_for a/hanging
+for _ in $(seq 400); do
+  kill -TSTP -- "-$tool" 2> /dev/null || break
+  sleep 0.02
+  kill -CONT -- "-$tool" 2> /dev/null || break
+  sleep 0.03
+done
+[ -s out ] || fail 'the pauses kept a command from timing out'
+expect_job_exit 1
+expect_line '== 1 target: timed out, then killed by SIGTERM'
