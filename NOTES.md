@@ -12,11 +12,13 @@ None.
    however a recorded run is halted, killed or resumed, even twice at once.
 6. Results are folded together exactly when they're the same once their variable parts have become
    placeholders, such as `{name}` and `{hex}`.
-7. However much a command prints, on either stream, it's never left blocked on a full pipe.
+7. However much a command prints, on either stream, it's never left blocked on a full pipe, unless
+   fanfold itself is suspended.
 8. A run exits with 0 only if every target succeeded, and those whose result is neither familiar nor
    accepted are within `--max-unfamiliar`.
 9. A run in which any target's output was left open, on either stream, never exits with 0.
-10. No command times out because fanfold was busy with other targets' output.
+10. No command times out because fanfold was busy with other targets' output, or was suspended by
+    Ctrl-Z.
 11. After SIGKILL or a power cut, a record still opens, with every earlier wave intact.
 12. A command line that's refused launches nothing, and leaves the record unchanged: it saves no
     folder, no limit and no accepted result.
@@ -61,9 +63,9 @@ None.
 - What a command leaves running when it exits by itself isn't killed. If that still has a pipe, the
   reading ends at `--linger`, at `--timeout` or 5 s after a signal. The command keeps its own status,
   but its output was left open, so it's a failure.
-- Unlike `--timeout`, `--linger` and the 5 s before SIGKILL count all time, even what's spent on other
-  targets' output. So a background process that prints megabytes in a wide wave needs a longer
-  `--linger`.
+- Unlike `--timeout`, `--linger` and the 5 s before SIGKILL count all time, even what's spent suspended
+  or on other targets' output.
+- SIGSTOP pauses the timeouts as Ctrl-Z does.
 - Commands have no terminal, so they can't ask for a password.
 - Each output is masked by itself, even where a name is an ordinary word or fits a hole. So `db` gets
   its own group if every target prints "connected to db", or prints its name under `--mask '{hex}'`.

@@ -59,7 +59,7 @@ that result.
 | `--max-failures LIMIT` | 0 | Halt once there are more failures than this: `3`, or `10%` of the targets run so far |
 | `--max-unfamiliar LIMIT` | 0 | The same, for unfamiliar results |
 | `--mask PATTERN` | | A variable part of the output. It can be repeated |
-| `--timeout TIME` | none | Stop a command that runs for longer, as in `90s`, not counting time spent on other targets' output |
+| `--timeout TIME` | none | Stop a command that runs for longer, as in `90s`, not counting time spent suspended or on other targets' output |
 | `--linger TIME` | 2s | How long to keep reading after a command exits, if something it started still has its pipes |
 | `--keep BYTES` | 1048576 | How much of each stream to keep for the report. The rest is still masked, and is compared by its hash |
 
@@ -192,12 +192,16 @@ record knows it by its inode number, and the refusal names the earlier target.
 
 ## Timeouts
 One core reads and masks a whole wave's output, so a command may wait on its pipe. Time that fanfold
-spends on other targets' output doesn't count toward its `--timeout`. All other time since its launch
-does, including time spent on its own output.
+spends on other targets' output doesn't count toward its `--timeout`, and nor does time that fanfold is
+suspended. All other time since its launch does, including time spent on its own output.
 
 So a command that hangs, or prints without end, is never stopped early, and is stopped late only by
 about the time spent on the others' output. If N commands of a wave all print without end, that
 comes to about N times the timeout, which `--max-wave` can limit. A signal doesn't wait for that.
+
+**Ctrl-Z suspends fanfold, but doesn't pause the commands.** Those that are running go on changing
+their folders until they end or fill a pipe. Their timeouts stand still until `fg` or `bg`, and the
+run then goes on. Each Ctrl-Z can make a timeout late by about a tenth of a second more.
 
 ## Starting a service
 Send both of its streams elsewhere. The target then succeeds, and the service keeps running:
@@ -278,6 +282,7 @@ Besides the jobs named above:
 - **The differences.** On generated outputs, they must give back the rare one.
 - **Draining the pipes,** and what `--timeout`, `--linger`, `--keep` and signals do. In generated
   waves with slow pipes, each command must time out within half a second of when it's due.
+- **Ctrl-Z.** Under generated pauses, a command must get its whole timeout, and little more.
 - **Records.** One with any byte changed, or of any other size, must be refused. Surviving a power
   cut is tested on a simulated disk, and relies on the disk writing a sector whole or not at all.
 

@@ -13,6 +13,7 @@ import ./pattern { Pattern }
 import ./pipes { Pipes }
 import ./record { Recorder }
 import ./target { Target }
+import ./timers { Timers }
 
 pub data Job {
   program: Text,
@@ -40,8 +41,7 @@ pub data WaveResult { outcomes: List<Outcome>, interruption: SignalKind? }
 type Runner {
   running: Children<Int>,
   pipes: Pipes = Pipes.new(),
-  // When each command that can still time out would, if no time were spent on the others' output.
-  deadlines: Map<Int, MonotonicTime> = Map(),
+  timers: Timers,
   runs: List<Run> = [],
   interruption: SignalKind? = none,
 }
@@ -69,6 +69,7 @@ pub fn run_wave(
   targets: [Target],
   edit recorder: Recorder,
   signals: SignalQueue,
+  resumes: SignalQueue,
 ) -> WaveResult {
   claim result.outcomes.size <= targets.size
   claim if result.interruption is none { result.outcomes.size == targets.size }
@@ -102,7 +103,7 @@ pub fn run_wave(
   }
 
   // The commands aren't sent any input, so they need no room to queue it.
-  var runner = Runner { running: Children<Int>.new(0) }
+  var runner = Runner { running: Children<Int>.new(0), timers: Timers.new(resumes) }
   var last_poll = Clock.monotonic()
   for launched, target in targets {
     invariant runner.runs.size == launched and has_own_endings(runner.runs, [])
@@ -115,7 +116,8 @@ pub fn run_wave(
     // A wide wave takes seconds to launch, and its first commands mustn't wait that long on a full
     // pipe while their timeouts run.
     if Clock.monotonic() - last_poll >= poll_interval {
-      tasks.limit_waits(0s, () => runner.read_pipes())
+      _ = runner.enforce_timeouts()
+      runner.read_pipes(0s)
       runner.record_events()
       last_poll = Clock.monotonic()
     }
@@ -180,7 +182,7 @@ fn Runner.launch_when_possible(
 
 fn Runner.add(edit self, job: Job, target: Target, take started: exec.StartResult) {
   @pipes.add(@runs.size, started)
-  @deadlines[@runs.size] = Clock.monotonic() + job.timeout
+  @timers.start(@runs.size, job.timeout, @pipes.stopwatch)
   stop = exec.StopOptions { grace, read_after: job.linger }
   if not @running.add(@runs.size, started, forever, stop) { panic("each index is added once") }
   capture = Capture.new(Masker.new(target, job.masks), job.keep_bytes)
@@ -193,32 +195,22 @@ fn Runner.handle_events(edit self, signals: SignalQueue) {
   claim if old @interruption is not none { @interruption is not none }
   claim is_received(@interruption, old @interruption)
 
-  (_, signal) = tasks.race(() => @read_pipes(), () => signals.next())
+  until_next = @enforce_timeouts()
+  (_, signal) = tasks.race(() => @read_pipes(until_next), () => signals.next())
   @record_events()
   @note(signal)
 }
 
-// Waits until there's output or an exit to record, or until the next command's time is up.
-fn Runner.read_pipes(edit self) {
-  until_next = @enforce_timeouts()
-  with Net = edit @pipes { tasks.limit_waits(until_next, () => @running.wait()) }
+// Waits until there's output or an exit to record, but no longer than `wait`.
+fn Runner.read_pipes(edit self, wait: Duration) {
+  with Net = edit @pipes { tasks.limit_waits(wait, () => @running.wait()) }
 }
 
-// Times out each command whose time is up, and returns how long the next one has left. `running`
-// isn't given a limit any sooner, since it would count the time spent on the others' output.
+// Times out each command whose time is up, and returns how soon to look again. `running` isn't
+// given a limit any sooner, since it would count all time.
 fn Runner.enforce_timeouts(edit self) -> Duration {
-  now = Clock.monotonic()
-  var until_next: Duration = forever, overdue = List<Int>()
-  for index, deadline in @deadlines {
-    left = deadline - now + 1us * @pipes.stopwatch.spent_on_others(index)
-    if left > 0s { until_next = min(until_next, left) } else { overdue.push(index) }
-  }
-
-  for index in overdue {
-    @deadlines.swap_remove(index)
-    @running.set_time_limit(index, 0s)
-  }
-
+  (overdue, until_next) = @timers.update(@pipes.stopwatch)
+  for index in overdue { @running.set_time_limit(index, 0s) }
   until_next
 }
 
@@ -235,7 +227,7 @@ fn Runner.record_events(edit self) {
       :error(index, bytes) => @runs[index].stderr.add(bytes)
       :exited(index, ending) => {
         @runs[index].ending = ending
-        @deadlines.swap_remove(index)
+        @timers.cancel(index)
       }
       :writable(_) => {}
     }
@@ -248,7 +240,7 @@ fn Runner.record_events(edit self) {
 fn Runner.note(edit self, signal: SignalKind?) {
   if signal is none or @interruption is not none { return }
   @interruption = signal
-  @deadlines.clear()
+  @timers.cancel_all()
   for index in 0..@runs.size {
     // A command may have ended unnoticed while others were being launched. It keeps its own status,
     // but a long `linger` mustn't hold up the report.
