@@ -1,28 +1,26 @@
-#!/bin/bash
+#!/bin/sh
 # Ctrl-Z suspends the tool, and the time until `fg` doesn't count toward --timeout.
 set -eu
 . "$(dirname "$0")/helpers.sh"
 mkdir a b c
 
-# Starts the tool in a process group of its own, as an interactive shell does.
+# Starts the tool in a process group of its own, as an interactive shell does. `timeout` makes one.
 start_job() {
-  set -m
-  "$PROGRAM" "$@" > out 2> err &
-  tool=$!
-  set +m
+  timeout -k 5 100 sh -c 'echo $$ > pid; exec "$@"' - "$PROGRAM" "$@" > out 2> err &
+  job=$!
 }
 
 # Presses Ctrl-Z, and gives `fg` after this many seconds.
 suspend_for() {
-  kill -TSTP -- "-$tool"
+  kill -TSTP "-$job"
   sleep "$1"
-  grep -q '^State:[[:space:]]*T' "/proc/$tool/status" || fail "Ctrl-Z didn't suspend it"
-  kill -CONT -- "-$tool"
+  grep -q '^State:[[:space:]]*T' "/proc/$(cat pid)/status" || fail "Ctrl-Z didn't suspend it"
+  kill -CONT "-$job"
 }
 
 expect_job_exit() {
   code=0
-  wait "$tool" || code=$?
+  wait "$job" || code=$?
   [ "$code" = "$1" ] || fail "exit $code and not $1: $(head -c 4000 out)"
 }
 
@@ -47,9 +45,9 @@ expect_job_exit 0
 start_job --timeout 500ms a -- sh -c 'touch hanging; exec sleep 60'
 wait_for a/hanging
 for _ in $(seq 400); do
-  kill -TSTP -- "-$tool" 2> /dev/null || break
+  kill -TSTP "-$job" 2> /dev/null || break
   sleep 0.02
-  kill -CONT -- "-$tool" 2> /dev/null || break
+  kill -CONT "-$job" 2> /dev/null || break
   sleep 0.03
 done
 [ -s out ] || fail 'the pauses kept a command from timing out'
