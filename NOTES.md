@@ -65,7 +65,9 @@ None.
   but its output was left open, so it's a failure.
 - Unlike `--timeout`, `--linger` and the 5 s before SIGKILL count all time, even what's spent suspended
   or on other targets' output.
-- SIGSTOP pauses the timeouts as Ctrl-Z does.
+- A Ctrl-Z during a launch takes effect once that command has started, since a launch fails after
+  30 s (rule 10). One that comes in the last microseconds of a launch is lost, so press it again.
+- SIGSTOP pauses the timeouts too, but it can't be put off, so a long one may fail a launch.
 - Commands have no terminal, so they can't ask for a password.
 - Each output is masked by itself, even where a name is an ordinary word or fits a hole. So `db` gets
   its own group if every target prints "connected to db", or prints its name under `--mask '{hex}'`.

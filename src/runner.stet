@@ -12,6 +12,7 @@ import ./outcome { Outcome, Status, Stopped }
 import ./pattern { Pattern }
 import ./pipes { Pipes }
 import ./record { Recorder }
+import ./suspension
 import ./target { Target }
 import ./timers { Timers }
 
@@ -288,7 +289,8 @@ fn launch(job: Job, target: Target, edit recorder: Recorder) -> exec.StartResult
     group: :tree_until_exit,
   }
 
-  exec.start(exec.any_program(job.program, job.arguments), options)
+  // A start is given up on after 30 s, even if fanfold spent them suspended.
+  suspension.put_off_during(() => exec.start(exec.any_program(job.program, job.arguments), options))
 }
 
 // Whether `status` says just how the system saw a command end, with its own exit code or signal.

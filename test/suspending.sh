@@ -41,6 +41,14 @@ for _ in $(seq 8); do suspend_for 0.5; sleep 0.02; done
 touch a/go b/go c/go
 expect_job_exit 0
 
+# Most of this run's time goes on launches. A pause may wait for one of them, but not for the rest.
+make_fleet 500
+start_job --first 500 --timeout 1s svc-* -- touch up
+wait_for svc-001/up
+suspend_for 1.5
+expect_job_exit 0
+expect_line '== 500 targets: exit 0'
+
 # A command that hangs still times out, even if the tool never runs for long between pauses.
 start_job --timeout 500ms a -- sh -c 'touch hanging; exec sleep 60'
 wait_for a/hanging
