@@ -165,7 +165,7 @@ fn roll_out(
     last Rollout.next_wave(_) returned none or recorder.error is not none
   }
 
-  claim runner.is_received(result, none)
+  claim runner.is_received(result, none, signals)
 
   // Even a wave that a signal cut short is judged, so its targets aren't reported as never started.
   claim Rollout.judge.calls.size == runner.run_wave.calls.size

@@ -7,6 +7,7 @@ import system
 import tasks
 import unix { SignalKind }
 import ./capture { Capture }
+import ./journal { Journal }
 import ./mask { Masker }
 import ./outcome { Outcome, Status, Stopped }
 import ./pattern { Pattern }
@@ -59,9 +60,16 @@ spec fn has_own_endings(runs: [Run], earlier: [Run]) -> Bool {
   }
 }
 
-// Whether an interruption is a signal that really came, unless it was there `earlier`.
-pub spec fn is_received(interruption: SignalKind?, earlier: SignalKind?) -> Bool {
-  interruption == earlier or any SignalQueue.next(_, _) returned signal { signal == interruption }
+// Whether an interruption really came from `signals`, unless it was there `earlier`.
+pub spec fn is_received(
+  interruption: SignalKind?,
+  earlier: SignalKind?,
+  signals: SignalQueue,
+) -> Bool {
+  interruption == earlier
+    or any SignalQueue.next(queue, _) returned signal {
+      identical(queue, signals) and signal == interruption
+    }
 }
 
 // Launches the targets in order, and returns once all of their commands have ended.
@@ -74,7 +82,9 @@ pub fn run_wave(
 ) -> WaveResult {
   claim result.outcomes.size <= targets.size
   claim if result.interruption is none { result.outcomes.size == targets.size }
-  claim is_received(result.interruption, none)
+  claim is_received(result.interruption, none, signals)
+  claim recorder.is_on() == old recorder.is_on()
+  claim (recorder.error is none) == (old recorder.error is none and Journal.add never failed)
 
   // Every target gets the job's own command, word for word.
   claim before exec.start(command, _) {
@@ -147,7 +157,9 @@ fn Runner.launch_when_possible(
 ) -> exec.StartResult? {
   claim @runs.size == old @runs.size and has_own_endings(@runs, old @runs)
   claim if result is none { @interruption is not none }
-  claim is_received(@interruption, old @interruption)
+  claim recorder.is_on() == old recorder.is_on()
+  claim (recorder.error is none) == (old recorder.error is none and Journal.add never failed)
+  claim is_received(@interruption, old @interruption, signals)
 
   // A launch is repeated only if it's certain that the command didn't run.
   claim before exec.start(_, _) {
@@ -165,6 +177,11 @@ fn Runner.launch_when_possible(
     last io.real_path(path) returned found
       and identical(path, target.folder)
       and found == target.real_path
+  }
+
+  // The record knows the folder by then, so no later name can pass it off as a new one.
+  claim before exec.start(_, _) {
+    last Recorder.begin_launch(_, next) returned true and identical(next, target)
   }
 
   // A target is only left as never started if its command didn't run.
@@ -194,7 +211,7 @@ fn Runner.add(edit self, job: Job, target: Target, take started: exec.StartResul
 fn Runner.handle_events(edit self, signals: SignalQueue) {
   claim @runs.size == old @runs.size and has_own_endings(@runs, old @runs)
   claim if old @interruption is not none { @interruption is not none }
-  claim is_received(@interruption, old @interruption)
+  claim is_received(@interruption, old @interruption, signals)
 
   until_next = @enforce_timeouts()
   (_, signal) = tasks.race(() => @read_pipes(until_next), () => signals.next())

@@ -38,6 +38,11 @@ pub type Taken = Map<FolderId, Text>
 // Checks all the folders before any is used, so that a slip in the last can't leave a run half
 // done.
 pub fn resolve_all(folders: [Path], take taken: Taken = Map()) -> List<Target> {
+  // Each can be known again after it's renamed.
+  claim if succeeds {
+    every target in result { not target.ids.is_empty() }
+  }
+
   // No folder is dropped, repeated or moved.
   claim if succeeds {
     result.size == folders.size
@@ -68,11 +73,7 @@ pub fn check_new(added: [Target], earlier: [Target]) {
 
   labels = Set.of(earlier.map(each => copy each.label))
   real_paths = Set.of(earlier.map(each => copy each.real_path))
-  var owners = Map<FolderId, Text>()
-  for each in earlier {
-    for id in each.ids { owners[id] = each.label }
-  }
-
+  owners = owners_by_id(earlier)
   for target in added {
     if real_paths.has(target.real_path) { refuse(target.label, "already a target of this run") }
     if labels.has(target.label) {
@@ -83,6 +84,24 @@ pub fn check_new(added: [Target], earlier: [Target]) {
       if owners.get(id) is some(owner) { refuse_as_renamed(target.label, owner) }
     }
   }
+}
+
+// Returns the label of the target that has each ID.
+fn owners_by_id(targets: [Target]) -> Map<FolderId, Text> {
+  claim every id: FolderId {
+    result.has(id) == any each in targets { each.ids.has(id) }
+  }
+
+  var owners = Map<FolderId, Text>()
+  for done, each in targets {
+    invariant every id: FolderId {
+      owners.has(id) == any other in targets[..done] { other.ids.has(id) }
+    }
+
+    for id in each.ids { owners[id] = each.label }
+  }
+
+  owners
 }
 
 pub fn refuse_as_renamed(label: Str, earlier_label: Str) -> never {
