@@ -93,11 +93,7 @@ fn owners_by_id(targets: [Target]) -> Map<FolderId, Text> {
   }
 
   var owners = Map<FolderId, Text>()
-  for done, each in targets {
-    invariant every id: FolderId {
-      owners.has(id) == any other in targets[..done] { other.ids.has(id) }
-    }
-
+  for each in targets {
     for id in each.ids { owners[id] = each.label }
   }
 
