@@ -212,6 +212,20 @@ If a service still has the command's standard output or standard error after `--
 closes them, and the service usually dies of SIGPIPE when it next prints. The result then says "with
 its output left open", and is a failure whatever the command's exit code.
 
+## Limits
+- Masking a target's name can hide a real difference, as when folders `0` and `1` print `0 errors` and
+  `1 errors`.
+- `{text}` goes on past a carriage return, so it hides a warning that overwrites a progress line.
+- Only the start of a long output is kept, so a difference past `--keep`, such as a last error, shows
+  just as another hash.
+- `--linger` counts all time, so a healthy background writer can fail as "left open" in a wide, busy
+  wave or across a Ctrl-Z.
+- A script whose interpreter is missing, as with CRLF line ends, is reported as "no such program".
+- A folder that's away at its turn fails for good, and can't be added to that run when it's back.
+- After SIGKILL, even those targets of the wave that weren't launched yet are "result unknown", and
+  that run never covers them.
+- Ctrl-\\ (SIGQUIT) ends fanfold with no report, so without `--record` nothing says which targets ran.
+
 ## What's proved
 The proofs say what can't go wrong in a run. They trust the standard library to start processes and to
 say how they ended. All of the rules below also rely on these jobs, which are only tested:
