@@ -44,6 +44,8 @@ None.
   without being launched. A new folder at the same real path is still that target, and its inode
   number is saved before its launch. If that can't be saved, it and the rest of its wave fail
   unlaunched, as "the system failed".
+- A target that's reached from a working directory below a closed folder still runs, but its command
+  has no PWD, and a relative program is denied.
 - A relative program, such as `./migrate`, is looked up in each target's folder. A command that can't
   be launched is a failure of its target, and isn't in the list never started.
 - The first wave is compared with its own most common success, so first targets that disagree among

@@ -261,7 +261,8 @@ These are the rules:
   only tested.
 - **Every target gets the run's command, word for word, at its folder's real path.** It starts only
   after fanfold has seen that the path you wrote still leads there. A folder could still be swapped
-  between that look and the start. What a script sees as its own path is only tested.
+  between that look and the start. The path you wrote is used only if the real one is found to be
+  closed to you. Finding that is only tested, and so is what a script sees as its own path.
 - **A recorded wave starts only once it has been added to the record,** with each write synced to the
   disk. None starts after an update has failed.
 - **A resume goes on just after the last target that the record says may have been launched.** It

@@ -143,11 +143,10 @@ pub fn Recorder.begin_wave(edit self, size: Size) -> Bool {
 }
 
 // Returns whether the target may be launched, which is only once the record knows the folder that's
-// now at its real path. Otherwise one that was remade could be renamed and added after its turn.
+// now at its path. Otherwise one that was remade could be renamed and added after its turn.
 pub fn Recorder.begin_launch(edit self, next: Target) -> Bool {
   if @journal is none or next.ids.is_empty() { return @error is none }
-  folder = next.real_folder()
-  stat = io.stat(folder) else fail io.error(folder, :missing)
+  stat = io.stat(next.folder) else fail io.error(next.folder, :missing)
   found = Remade { label: next.label, id: target.id_of(stat) }
   if not next.ids.has(found.id) and @remade.add(found) { @add(:remade(found)) }
   @error is none

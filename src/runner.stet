@@ -167,9 +167,11 @@ fn Runner.launch_when_possible(
   }
 
   // The command starts at this target's real path. Its PWD and a script's own path are made from
-  // that, so no other spelling will do.
+  // that, so no other spelling will do. But if it's closed, the command gets neither.
   claim before exec.start(_, options) {
-    options.folder is some(folder) and identical(folder, system.any_path(target.real_path))
+    options.folder is some(folder)
+      and (identical(folder, system.any_path(target.real_path))
+        or (last Target.is_real_path_closed(_) returned true and identical(folder, target.folder)))
   }
 
   // The path that the user wrote has just been seen to still lead there.
@@ -285,10 +287,11 @@ fn Run.finish(take self, is_stderr_unfinished: Bool) -> Outcome {
 }
 
 fn launch(job: Job, target: Target, edit recorder: Recorder) -> exec.StartResult {
-  {
+  folder = {
     // A link may have been changed since the run began, even to a folder that has had its turn.
     if io.real_path(target.folder) != target.real_path { return :failed(:changed) }
     if not recorder.begin_launch(target) { return :failed(:other) }
+    if target.is_real_path_closed() { copy target.folder } else { target.real_folder() }
   } catch e {
     return :failed(if e.reason is :missing { :not_folder } else { e.reason })
   }
@@ -296,7 +299,7 @@ fn launch(job: Job, target: Target, edit recorder: Recorder) -> exec.StartResult
   options = exec.Start {
     output: :pipe,
     error: :pipe,
-    folder: target.real_folder(),
+    folder,
     env: [
       exec.Variable { name: "FANFOLD_NAME", value: target.name },
       exec.Variable { name: "FANFOLD_PATH", value: target.real_path },

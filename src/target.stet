@@ -20,6 +20,13 @@ pub fn id_of(stat: io.Stat) -> FolderId { FolderId { device: stat.device, inode:
 
 pub fn Target.real_folder(self) -> Path { system.any_path(@real_path) }
 
+// A folder above the working directory may be closed to us, so that only a relative path leads
+// here.
+pub fn Target.is_real_path_closed(self) -> Bool {
+  _ = io.stat(@real_folder()) catch io.Error { reason: :denied, .. } { return true }
+  false
+}
+
 // Whether the command can't have run in this folder as one of `earlier`, and the report can't show
 // it as one of them.
 pub spec fn Target.is_apart_from(self, earlier: [Target]) -> Bool {

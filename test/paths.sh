@@ -135,3 +135,19 @@ expect_seen 'recorded from a removed folder'
 ln -sfn away link
 expect_exit 1 --resume run-turned --max-failures 1
 expect_group "1 target: couldn't launch: its path now leads elsewhere" ../../link
+
+# A command still starts below a folder that's closed to the tool, as after `sudo -u` in a home
+# folder. It then has no PWD, however its folder was written. Root has to give up some rights first.
+restricted=
+[ "$(id -u)" != 0 ] || restricted='setpriv --bounding-set -dac_override,-dac_read_search'
+if $restricted true; then
+  mkdir -p closed/inside/a closed/inside/b
+  ln -s b closed/inside/to-b
+  cd closed/inside
+  chmod 0 ..
+  code=0
+  $restricted "$PROGRAM" --record run a to-b/ -- env > out 2> err || code=$?
+  chmod 700 "$top/closed"
+  [ "$code" = 0 ] || fail "exit $code below a closed folder: $(grep '^==' out) $(cat err)"
+  ! grep -q '| PWD=' out || fail 'a command was given a PWD that it could not reach'
+fi
