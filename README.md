@@ -305,3 +305,4 @@ src/main.tests runs the whole program on a simulated machine. It compares genera
 targets, and resumes that add more, with a simple model. It checks that every target is accounted for
 under signals, kills, power cuts, disk faults and two resumes at once.
 The scripts in test/ run real processes in up to a thousand folders, with every exit code.
+slow/long_pause.sh, which is run by hand, suspends runs for over 30 s in the middle of their launches.

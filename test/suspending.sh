@@ -41,11 +41,16 @@ for _ in $(seq 8); do suspend_for 0.5; sleep 0.02; done
 touch a/go b/go c/go
 expect_job_exit 0
 
-# Most of this run's time goes on launches. A pause may wait for one of them, but not for the rest.
+# Most of this run's time goes on launches. A Ctrl-Z that's put off for one still suspends the tool.
+# It's pressed twice, since NOTES.md allows one to be lost just as a launch ends.
 make_fleet 500
-start_job --first 500 --timeout 1s svc-* -- touch up
+start_job --first 500 --timeout 1m svc-* -- sh -c \
+  'touch up; [ $FANFOLD_NAME != svc-500 ] || until [ -e go ]; do sleep 0.01; done'
 wait_for svc-001/up
+kill -TSTP "-$job"
+sleep 0.01
 suspend_for 1.5
+touch svc-500/go
 expect_job_exit 0
 expect_line '== 500 targets: exit 0'
 
