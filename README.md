@@ -224,7 +224,7 @@ its output left open", and is a failure whatever the command's exit code.
 - A folder that's away at its turn fails for good, and can't be added to that run when it's back.
 - After SIGKILL, even those targets of the wave that weren't launched yet are "result unknown", and
   that run never covers them.
-- Ctrl-\\ (SIGQUIT) ends fanfold with no report, so without `--record` nothing says which targets ran.
+- `Ctrl-\` (SIGQUIT) ends fanfold with no report, so without `--record` nothing says which targets ran.
 
 ## What's proved
 The proofs say what can't go wrong in a run. They trust the standard library to start processes and to
