@@ -56,7 +56,7 @@ that result.
 | `--first N` | 3 | The size of the first wave. Targets go in the order given, and a wave's run at once |
 | `--growth N` | 2 | How many times larger each wave is than the last |
 | `--max-wave N` | none | The most targets in one wave |
-| `--max-failures LIMIT` | 0 | Halt once there are more failures than this: `3`, or `10%` of the targets run so far |
+| `--max-failures LIMIT` | 0 | Halt once the whole run has more failures than this: `3`, or `10%` of the targets run so far |
 | `--max-unfamiliar LIMIT` | 0 | The same, for unfamiliar results |
 | `--mask PATTERN` | | A variable part of the output. It can be repeated |
 | `--timeout TIME` | none | Stop a command that runs for longer, as in `90s`, not counting time spent suspended or on other targets' output |
@@ -224,6 +224,8 @@ its output left open", and is a failure whatever the command's exit code.
 - A folder that's away at its turn fails for good, and can't be added to that run when it's back.
 - After SIGKILL, even those targets of the wave that weren't launched yet are "result unknown", and
   that run never covers them.
+- A Ctrl-Z that comes just as a launch ends is lost, so press it again. That happens to about one in
+  500 of those that are pressed while commands are being launched.
 - `Ctrl-\` (SIGQUIT) ends fanfold with no report, so without `--record` nothing says which targets ran.
 
 ## What's proved

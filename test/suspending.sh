@@ -42,7 +42,7 @@ touch a/go b/go c/go
 expect_job_exit 0
 
 # Most of this run's time goes on launches. A Ctrl-Z that's put off for one still suspends the tool.
-# It's pressed twice, since NOTES.md allows one to be lost just as a launch ends.
+# It's pressed twice, since README.md allows one to be lost just as a launch ends.
 make_fleet 500
 start_job --first 500 --timeout 1m svc-* -- sh -c \
   'touch up; [ $FANFOLD_NAME != svc-500 ] || until [ -e go ]; do sleep 0.01; done'
