@@ -15,15 +15,8 @@ const twelve = "a b c d e f g h i j k l"
 // Runs a test on a machine that has the folders srv/a to srv/f. The program `maintain` plays
 // `scripts` in the order that it's started, and after those prints "ok".
 fn with_fleet(scripts: [Script], scene: fn()) {
-  files: [(Str, [u8]); 6] = [
-    ("srv/a/x", ""),
-    ("srv/b/x", ""),
-    ("srv/c/x", ""),
-    ("srv/d/x", ""),
-    ("srv/e/x", ""),
-    ("srv/f/x", ""),
-  ]
-  scenarios.run(main, autostart: false, files: files, () => {
+  scenarios.run(main, autostart: false, () => {
+    make_folders(six)
     Exec.register("maintain", ok())
     for script in scripts { Exec.register_once("maintain", script) }
     scene()
@@ -37,9 +30,14 @@ fn printing(words: Str) -> List<Script> {
   words.words().map(word => Script { steps: [:stdout("{word}\n")] })
 }
 
+// Makes a folder for each word, with the file x in it.
+fn make_folders(folders: Str) {
+  for folder in folders.words() { scenarios.write_file("{folder}/x", "") }
+}
+
 // Makes the folders, and runs `maintain` in them.
 fn run_in(folders: Str, options: Str) -> CommandResult {
-  for folder in folders.words() { scenarios.write_file("{folder}/x", "") }
+  make_folders(folders)
   run_command("{options} {folders} -- maintain")
 }
 
@@ -135,7 +133,7 @@ test "an unfamiliar result in the last wave is exit 1, unless it's tolerated" {
 
 test "one tolerated result doesn't let more like it through" {
   with_fleet(printing("ok ok " + "wiped ".repeat(10)), () => {
-    result = run_in("a b c d e f g h i j k l", "--max-unfamiliar 1")
+    result = run_in(twelve, "--max-unfamiliar 1")
     expect result.exit_code == 3
     expect result.stdout == """
       == 7 targets: exit 0, unfamiliar
@@ -185,7 +183,7 @@ test "a share counts an unfamiliar result in each wave that has it" {
 
 test "the familiar result stays the same when it's outnumbered" {
   with_fleet(printing("ok ok " + "skipped ".repeat(7)), () => {
-    result = run_in("a b c d e f g h i j k l", "--max-unfamiliar 7")
+    result = run_in(twelve, "--max-unfamiliar 7")
     expect result.exit_code == 0
     expect result.stdout == """
       == 7 targets: exit 0, unfamiliar
@@ -411,7 +409,7 @@ fn play(plan: Plan) -> u8 {
 // Runs a test on a machine that has the plan's folders, where `maintain` behaves as it says.
 fn with_plan(plan: Plan, scene: fn()) {
   scenarios.run(main, autostart: false, other_programs: _ => play(plan) catch _ { 99 }, () => {
-    for target in 0..plan.target_count { scenarios.write_file("{model.name_of(target)}/x", "") }
+    make_folders(plan.folders())
     scene()
   })
 }
@@ -448,8 +446,8 @@ test "a recorded run and its resumes match a simple model" (plan: Plan, resumes:
     for resume in resumes {
       saved = scenarios.read_file_bytes("run")
       folders = run.folders_for(resume)
-      for folder in folders { scenarios.write_file("{folder}/x", "") }
-      result = run_command("--resume run {run.options_for(resume)} {folders.join(" ")}")
+      make_folders(folders)
+      result = run_command("--resume run {run.options_for(resume)} {folders}")
       if run.resume(resume) is some(expected) {
         expect_match(result, expected)
         latest = result
@@ -736,7 +734,7 @@ test "a recorded run reports as usual, and can be shown again" {
 test "a kill or a power cut leaves the wave under way as unknown" {
   is_power_cut = each(false, true)
   with_fleet(printing("ok ok ok ok") + [Script { steps: [:sleep(1h)] }], () => {
-    for folder in twelve.words() { scenarios.write_file("{folder}/x", "") }
+    make_folders(twelve)
     process = start_command("--record run {twelve} -- maintain")
     _ = tasks.sleep(1m)
     expect run_command("--show run") == refusal("run: another fanfold is running it")
@@ -793,8 +791,7 @@ test "a file that can't be recorded to or shown is refused" {
   })
 }
 
-// Returns the exit code and the report.
-fn outcome_of(arguments: Str) -> (Int, Text) {
+fn exit_and_report(arguments: Str) -> (Int, Text) {
   result = run_command(arguments)
   (result.exit_code, result.stdout)
 }
@@ -848,11 +845,11 @@ test "a run goes on from each halt, and its report covers all of it" {
       Halted after 3 waves: 7 of 16 run, 1 failed (limit 0), 0 unfamiliar (limit 0).
 
       """
-    expect outcome_of("--resume run --accept c") == (3, second)
+    expect exit_and_report("--resume run --accept c") == (3, second)
 
     // A refused resume doesn't save its new limit.
-    expect outcome_of("--resume run --max-failures 1 --accept f") == (2, "")
-    expect outcome_of("--resume run") == (3, second)
+    expect exit_and_report("--resume run --max-failures 1 --accept f") == (2, "")
+    expect exit_and_report("--resume run") == (3, second)
 
     last = """
       == 11 targets: exit 0
@@ -881,8 +878,8 @@ test "a run goes on from each halt, and its report covers all of it" {
       Finished over a limit after 6 waves: 16 of 16 run, 1 failed (limit 1), 1 unfamiliar (limit 0).
 
       """
-    expect outcome_of("--resume run --max-failures 1 --max-wave 4") == (1, last)
-    expect outcome_of("--show run") == (1, last)
+    expect exit_and_report("--resume run --max-failures 1 --max-wave 4") == (1, last)
+    expect exit_and_report("--show run") == (1, last)
     expect started_folders().size == 16
   })
 }
@@ -934,17 +931,17 @@ test "accepting the results of a finished run makes it exit with 0" {
       Finished after 2 waves: 6 of 6 run, 0 failed (limit 0), 0 unfamiliar (limit 0).
 
       """
-    expect outcome_of("--resume run --accept e --accept a --accept f") == (0, accepted)
+    expect exit_and_report("--resume run --accept e --accept a --accept f") == (0, accepted)
 
     saved = scenarios.read_file_bytes("run")
-    expect outcome_of("--resume run --accept a --accept c --max-failures 0") == (0, accepted)
+    expect exit_and_report("--resume run --accept a --accept c --max-failures 0") == (0, accepted)
     expect scenarios.read_file_bytes("run") == saved
   })
 }
 
 test "a resume takes more folders, whether the run has finished or halted" {
   with_fleet(printing("ok ok ok ok ok ok skipped ok ok ok skipped"), () => {
-    for folder in "{twelve} m n".words() { scenarios.write_file("{folder}/x", "") }
+    make_folders("{twelve} m n")
     first = """
       == 3 targets: exit 0
          a b c
@@ -954,7 +951,7 @@ test "a resume takes more folders, whether the run has finished or halted" {
       Finished after 1 wave: 3 of 3 run, 0 failed (limit 0), 0 unfamiliar (limit 0).
 
       """
-    expect outcome_of("--record run a b c -- maintain") == (0, first)
+    expect exit_and_report("--record run a b c -- maintain") == (0, first)
 
     second = """
       == 5 targets: exit 0
@@ -965,7 +962,7 @@ test "a resume takes more folders, whether the run has finished or halted" {
       Finished after 2 waves: 5 of 5 run, 0 failed (limit 0), 0 unfamiliar (limit 0).
 
       """
-    expect outcome_of("--resume run d e") == (0, second)
+    expect exit_and_report("--resume run d e") == (0, second)
 
     expect run_command("--resume run --max-unfamiliar 5 f nowhere")
       == refusal("nowhere: no such folder")
@@ -991,7 +988,7 @@ test "a resume takes more folders, whether the run has finished or halted" {
       Halted after 3 waves: 9 of 11 run, 0 failed (limit 0), 1 unfamiliar (limit 0).
 
       """
-    expect outcome_of("--resume run f g h i j k") == (3, third)
+    expect exit_and_report("--resume run f g h i j k") == (3, third)
 
     // A count is over its limit, so the new folder is only saved.
     fourth = groups + """
@@ -1001,7 +998,7 @@ test "a resume takes more folders, whether the run has finished or halted" {
       Halted after 3 waves: 9 of 12 run, 0 failed (limit 0), 1 unfamiliar (limit 0).
 
       """
-    expect outcome_of("--resume run l") == (3, fourth)
+    expect exit_and_report("--resume run l") == (3, fourth)
 
     last = """
       == 11 targets: exit 0
@@ -1018,9 +1015,9 @@ test "a resume takes more folders, whether the run has finished or halted" {
       Finished after 4 waves: 13 of 13 run, 0 failed (limit 0), 0 unfamiliar (limit 0).
 
       """
-    expect outcome_of("--resume run --accept g m") == (0, last)
-    expect outcome_of("--resume run n -- true") == (2, "")
-    expect outcome_of("--show run") == (0, last)
+    expect exit_and_report("--resume run --accept g m") == (0, last)
+    expect exit_and_report("--resume run n -- true") == (2, "")
+    expect exit_and_report("--show run") == (0, last)
     expect started_folders().join(" ") == "{twelve} m"
   })
 }
@@ -1036,7 +1033,7 @@ const old_record = """
 
 test "a record from before folders could be added takes them too" {
   with_fleet(printing("skipped"), () => {
-    for folder in twelve.words() { scenarios.write_file("{folder}/x", "") }
+    make_folders(twelve)
     scenarios.write_file("run", codec.from_base64(old_record) else panic("it's base64"))
     expect run_command("--resume run d c/")
       == refusal("c/: the same folder as the run's earlier target c")
@@ -1045,7 +1042,7 @@ test "a record from before folders could be added takes them too" {
     expect result.exit_code == 0 and wave_sizes(result.stderr) == [2, 1]
     expect result.stdout.contains("== 4 targets: exit 0\n   a b e f\n")
     expect result.stdout.contains("== 2 targets: exit 0, accepted\n   c d\n")
-    expect outcome_of("--show run") == (0, result.stdout)
+    expect exit_and_report("--show run") == (0, result.stdout)
   })
 }
 
@@ -1061,7 +1058,7 @@ test "folders that are added after a kill don't join the wave that's unknown" {
     result = run_command("--resume run --max-failures 2 srv/d")
     expect result.exit_code == 1 and result.stdout.contains(unknown)
     expect result.stdout.starts_with("== 2 targets: exit 0\n   srv/c srv/d\n")
-    expect outcome_of("--show run") == (1, result.stdout)
+    expect exit_and_report("--show run") == (1, result.stdout)
   })
 }
 
@@ -1101,12 +1098,12 @@ test "no folder that has been a target is added again, however it's renamed" (ch
         }
 
         if change is :remade(_) {
-          scenarios.write_file("{label}/x", "")
+          make_folders(label)
           folders.push(Folder { path: label, seen_as: none })
         }
       } else if change is :one_added {
         label = model.name_of(targets.size)
-        scenarios.write_file("{label}/x", "")
+        make_folders(label)
         expect run_command("--resume run {label}").exit_code == 3
         targets.push(label)
         folders.push(Folder { path: label, seen_as: label })
@@ -1142,7 +1139,7 @@ fn remake_during_wave() -> HostProcess {
   _ = tasks.sleep(30s)
   expect started_folders() == ["srv/a"]
   rename("srv/b", "srv/old")
-  scenarios.write_file("srv/b/x", "")
+  make_folders("srv/b")
   process
 }
 
@@ -1182,11 +1179,11 @@ test "a target is known on a disk whose device number has changed" {
 
 test "folders that can't be saved aren't launched" {
   with_fleet([], () => {
-    before = outcome_of("--record run srv/a -- maintain")
+    before = exit_and_report("--record run srv/a -- maintain")
     scenarios.set_disk_fault(:full)
     result = run_command("--resume run srv/b")
     expect result.exit_code == 5 and result.stdout.contains("never started\n   srv/b\n")
-    expect outcome_of("--show run") == before and started_folders() == ["srv/a"]
+    expect exit_and_report("--show run") == before and started_folders() == ["srv/a"]
   })
 }
 
@@ -1194,7 +1191,7 @@ test "a resume that's refused launches nothing and saves nothing" {
   with_fleet([ok(), Script {}, Script { code: 1 }], () => {
     expect run_command("--record run {six} -- maintain").exit_code == 3
     saved = scenarios.read_file_bytes("run")
-    scenarios.write_file("new/x", "")
+    make_folders("new")
     resume = "--resume run --max-failures 1 --accept srv/b new"
     expect run_command("{resume} --accept srv/c")
       == refusal("srv/c: a failure can't be accepted, so raise --max-failures instead")
@@ -1243,7 +1240,7 @@ test "a resume that's refused launches nothing and saves nothing" {
 
 test "the help shows each form, and the options" {
   with_fleet([], () => {
-    (exit_code, help) = outcome_of("--help")
+    (exit_code, help) = exit_and_report("--help")
     expect exit_code == 0 and help.count("usage:") == 1
     expect help.contains("fanfold --record FILE [OPTIONS] FOLDER... -- COMMAND [ARGUMENT...]\n")
     expect help.contains("fanfold --resume FILE [--accept TARGET]... [OPTIONS] [FOLDER...]\n")

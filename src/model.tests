@@ -26,6 +26,8 @@ pub data Behavior { ending: Ending = :succeeds, stdout: Word, stderr: Word?, too
 pub type Word = updated | current
 pub type Seconds = Int where 0 <= it <= 3
 
+// An ending is drawn from these cases, so `also_succeeds` just makes a success more likely. Only
+// an oddity that succeeds can be unfamiliar, or be accepted.
 pub type Ending =
   | succeeds
   | also_succeeds
@@ -68,6 +70,13 @@ fn Limit.allows(self, count: Int, run: Int) -> Bool {
 
 pub fn name_of(target: Int) -> Text { "svc-{target}" }
 
+// Returns `count` targets' names, as a command line has them.
+fn names_from(first: Int, count: Size) -> Text {
+  List.filled_by(count, later => name_of(first + later)).join(" ")
+}
+
+pub fn Plan.folders(self) -> Text { names_from(0, @target_count) }
+
 // Targets that a resume adds behave like the first ones, over again.
 pub fn Plan.behavior_of(self, target: Int) -> Behavior {
   oddity = @oddities.first_where(each => Int(each.place) % @target_count == target % @target_count)
@@ -79,8 +88,7 @@ pub fn Plan.command_line(self) -> Text {
   if @max_wave is some(most) { line.add(" --max-wave {most}") }
   line.add(" --max-failures {@max_failures.written()} --max-unfamiliar {@max_unfamiliar.written()}")
   if @masks_times { line.add(` --mask 'took {number}s'`) }
-  for target in 0..@target_count { line.add(" {name_of(target)}") }
-  line + " -- maintain"
+  "{line} {@folders()} -- maintain"
 }
 
 // All that tells one target's result from another's.
@@ -202,8 +210,8 @@ fn Run.named_by(self, resume: Resume) -> List<Int> {
   resume.accepts.map(pick => Int(pick) % (@results.size + 1))
 }
 
-pub fn Run.folders_for(self, resume: Resume) -> List<Text> {
-  List.filled_by(resume.new_folders, later => name_of(@target_count + later))
+pub fn Run.folders_for(self, resume: Resume) -> Text {
+  names_from(@target_count, resume.new_folders)
 }
 
 pub fn Run.options_for(self, resume: Resume) -> Text {
