@@ -9,12 +9,12 @@ import ./model { Expected, Listed, Plan, Resumes, Seconds }
 
 with scenarios
 
-const six = "srv/a srv/b srv/c srv/d srv/e srv/f"
-const twelve = "a b c d e f g h i j k l"
+pub const six = "srv/a srv/b srv/c srv/d srv/e srv/f"
+pub const twelve = "a b c d e f g h i j k l"
 
 // Runs a test on a machine that has the folders srv/a to srv/f. The program `maintain` plays
 // `scripts` in the order that it's started, and after those prints "ok".
-fn with_fleet(scripts: [Script], scene: fn()) {
+pub fn with_fleet(scripts: [Script], scene: fn()) {
   scenarios.run(main, autostart: false, () => {
     make_folders(six)
     Exec.register("maintain", ok())
@@ -23,245 +23,46 @@ fn with_fleet(scripts: [Script], scene: fn()) {
   })
 }
 
-fn ok() -> Script { Script { steps: [:stdout("ok\n")] } }
+pub fn ok() -> Script { Script { steps: [:stdout("ok\n")] } }
 
 // Returns a script for each word, which prints it.
-fn printing(words: Str) -> List<Script> {
+pub fn printing(words: Str) -> List<Script> {
   words.words().map(word => Script { steps: [:stdout("{word}\n")] })
 }
 
 // Makes a folder for each word, with the file x in it.
-fn make_folders(folders: Str) {
+pub fn make_folders(folders: Str) {
   for folder in folders.words() { scenarios.write_file("{folder}/x", "") }
 }
 
 // Makes the folders, and runs `maintain` in them.
-fn run_in(folders: Str, options: Str) -> CommandResult {
+pub fn run_in(folders: Str, options: Str) -> CommandResult {
   make_folders(folders)
   run_command("{options} {folders} -- maintain")
 }
 
 // Returns the folder of each command that has been started, in order.
-fn started_folders() -> List<Text> {
+pub fn started_folders() -> List<Text> {
   Exec.start_settings.filter_map(start => copy (try start.folder).display().trim_prefix("/here/"))
 }
 
-fn wait_for_first_launch(process: HostProcess) {
+pub fn wait_for_first_launch(process: HostProcess) {
   while started_folders().is_empty() and process.exit_code() is none { _ = tasks.yield_now() }
 }
 
-fn refusal(message: Str) -> CommandResult {
+pub fn refusal(message: Str) -> CommandResult {
   CommandResult { exit_code: 2, stderr: "fanfold: {message}\n" }
 }
 
-test "a fleet that agrees is one group" {
-  with_fleet([], () => {
-    result = run_command("--first 2 {six} -- maintain --now")
-    expect result.exit_code == 0
-    expect result.stdout == """
-      == 6 targets: exit 0
-         srv/a srv/b srv/c srv/d srv/e srv/f
-         stdout:
-         | ok
-
-      Finished after 2 waves: 6 of 6 run, 0 failed (limit 0), 0 unfamiliar (limit 0).
-
-      """
-    expect result.stderr == """
-      wave 1: starting 2 targets
-      wave 1: 2 of 6 run, 0 failed (limit 0), 0 unfamiliar (limit 0)
-      wave 2: starting 4 targets
-      wave 2: 6 of 6 run, 0 failed (limit 0), 0 unfamiliar (limit 0)
-
-      """
-    expect Exec.calls.count(call => call == ["maintain", "--now"]) == 6
-  })
-}
-
 // Returns the size of each wave, from the progress that a run printed.
-fn wave_sizes(progress: Str) -> List<Int> {
+pub fn wave_sizes(progress: Str) -> List<Int> {
   progress.lines()
     .filter_map(line => (try (try line.cut_text(" starting ").1).words().first()).to_int())
 }
 
-test "the options set the size of each wave" {
-  (options, sizes): (Str, List<Int>) = each(
-    ("", [3, 3]),
-    ("--first 1", [1, 2, 3]),
-    ("--first 1 --growth 4", [1, 4, 1]),
-    ("--first 1 --max-wave 2", [1, 2, 2, 1]),
-    ("--first 5 --max-wave 4", [4, 2]),
-    ("--first 1 --growth {Int.max_value()}", [1, 5]),
-  )
-  with_fleet([], () => {
-    expect wave_sizes(run_command("{options} {six} -- maintain").stderr) == sizes
-  })
-}
-
-test "a wave's commands all run at once, and the next wave waits for them" {
-  with_fleet(List.filled(6, Script { steps: [:sleep(1m)] }), () => {
-    process = start_command("--first 4 {six} -- maintain")
-    _ = tasks.sleep(50s)
-    expect started_folders().size == 4
-    expect process.wait_for_exit(80s) == 0
-  })
-}
-
-test "a slow failure is waited for, and then nothing more is launched" {
-  with_fleet([ok(), Script { code: 1, steps: [:sleep(1m), :stdout("ok\n")] }], () => {
-    result = run_command("{six} -- maintain")
-    expect result.exit_code == 3
-    expect result.stdout.contains("== 1 target: exit 1\n   srv/b\n")
-    expect result.stdout.contains("== 3 targets: never started\n   srv/d srv/e srv/f\n")
-    expect Exec.calls.count(call => call[0] == "maintain") == 3
-  })
-}
-
-test "a tolerated failure lets the run finish, but not with 0" {
-  with_fleet([Script { code: 1 }], () => {
-    result = run_command("--max-failures 1 {six} -- maintain")
-    expect result.exit_code == 1 and result.stdout.contains("6 of 6 run, 1 failed (limit 1)")
-  })
-}
-
-test "an unfamiliar result in the last wave is exit 1, unless it's tolerated" {
-  (limit, exit_code) = each((0, 1), (1, 0))
-  with_fleet([ok(), ok(), ok(), Script {}], () => {
-    expect run_command("--max-unfamiliar {limit} {six} -- maintain").exit_code == exit_code
-  })
-}
-
-test "one tolerated result doesn't let more like it through" {
-  with_fleet(printing("ok ok " + "wiped ".repeat(10)), () => {
-    result = run_in(twelve, "--max-unfamiliar 1")
-    expect result.exit_code == 3
-    expect result.stdout == """
-      == 7 targets: exit 0, unfamiliar
-         c d e f g h i
-         stdout:
-         | wiped
-
-      == 2 targets: exit 0
-         a b
-         stdout, compared with the most common:
-         - wiped
-         + ok
-
-      == 3 targets: never started
-         j k l
-
-      Halted after 2 waves: 9 of 12 run, 0 failed (limit 0), 7 unfamiliar (limit 1).
-
-      """
-  })
-}
-
-test "a share counts an unfamiliar result in each wave that has it" {
-  with_fleet(printing("ok ok ok skipped skipped"), () => {
-    result = run_in("a b c d e f g h", "--first 2 --max-wave 2 --max-unfamiliar 25%")
-    expect result.exit_code == 3
-    expect result.stdout == """
-      == 4 targets: exit 0
-         a b c f
-         stdout:
-         | ok
-
-      == 2 targets: exit 0, unfamiliar
-         d e
-         stdout, compared with the most common:
-         - ok
-         + skipped
-
-      == 2 targets: never started
-         g h
-
-      Halted after 3 waves: 6 of 8 run, 0 failed (limit 0), 2 unfamiliar (limit 25%).
-
-      """
-  })
-}
-
-test "the familiar result stays the same when it's outnumbered" {
-  with_fleet(printing("ok ok " + "skipped ".repeat(7)), () => {
-    result = run_in(twelve, "--max-unfamiliar 7")
-    expect result.exit_code == 0
-    expect result.stdout == """
-      == 7 targets: exit 0, unfamiliar
-         c d e f g h i
-         stdout:
-         | skipped
-
-      == 5 targets: exit 0
-         a b j k l
-         stdout, compared with the most common:
-         - skipped
-         + ok
-
-      Finished after 3 waves: 12 of 12 run, 0 failed (limit 0), 7 unfamiliar (limit 7).
-
-      """
-  })
-}
-
-test "the familiar result comes from the first wave that has a success" {
-  var scripts = printing("old old new new new old")
-  scripts[0].code = 1
-  with_fleet(scripts, () => {
-    result = run_in("a b c d e f", "--first 1 --max-failures 1 --max-unfamiliar 1")
-    expect result.exit_code == 1
-    expect result.stdout == """
-      == 3 targets: exit 0, unfamiliar
-         c d e
-         stdout:
-         | new
-
-      == 2 targets: exit 0
-         b f
-         stdout, compared with the most common:
-         - new
-         + old
-
-      == 1 target: exit 1
-         a
-         stdout, compared with the most common:
-         - new
-         + old
-
-      Finished over a limit after 3 waves: 6 of 6 run, 1 failed (limit 1), 3 unfamiliar (limit 1).
-
-      """
-  })
-}
-
-test "outputs that differ only in a declared part are folded" {
-  with_fleet(
-    ["a took 9ms\n", "b took 12.5ms\n"].map(line => Script { steps: [:stdout(line)] }),
-    () => {
-      result = run_command(`--mask 'took {number}ms' srv/a srv/b -- maintain`)
-      expect result.exit_code == 0 and result.stdout.contains(`| {name} took {number}ms`)
-    },
-  )
-}
-
-test "every mask applies to both streams" {
-  scripts = ["pid 7 took 9ms\n", "pid 80 took 12ms\n"].map(line => Script {
-    steps: [:stdout(line), :stderr(line)],
-  })
-
-  with_fleet(scripts, () => {
-    result = run_command(`--mask 'pid {number}' --mask '{number}ms' srv/a srv/b -- maintain`)
-    shown = `   | pid {number} took {number}ms`
-    expect result.exit_code == 0
-    expect result.stdout.contains("   stdout:\n{shown}\n   stderr:\n{shown}\n")
-  })
-}
-
-test "the report has only as much of each stream as is to be kept" {
-  with_fleet([Script { steps: [:stdout("one\ntwo\n"), :stderr("three\n")] }], () => {
-    report = run_command("--keep 4 srv/a -- maintain").stdout
-    expect report.contains("   stdout:\n   | one\n   | \{4 more bytes with SHA-256 ")
-    expect report.contains("   stderr:\n   | thre\n   | \{2 more bytes with SHA-256 ")
-  })
+pub fn exit_and_report(arguments: Str) -> (Int, Text) {
+  result = run_command(arguments)
+  (result.exit_code, result.stdout)
 }
 
 test "a command that hangs is stopped, and keeps what it printed" {
@@ -330,53 +131,6 @@ test "a launch that may have begun the command isn't tried again" {
     expect process.wait_for_exit(2m) == 3
     expect process.stdout().contains("1 target: couldn't launch: the system failed, and it may")
     expect started_folders().size == 2
-  })
-}
-
-test "a mistake on the command line starts nothing" {
-  with_fleet([], () => {
-    expect run_command("{six} srv/z -- maintain") == refusal("srv/z: no such folder")
-    expect run_command("{six} srv/a/x -- maintain") == refusal("srv/a/x: not a folder")
-    expect run_command("{six} '' -- maintain") == refusal("a folder's name is empty")
-    expect run_command("{six} srv/b/ -- maintain") == refusal("srv/b/: the same folder as srv/b")
-    expect run_command("{six} srv/a -- maintain") == refusal("srv/a: the same folder as srv/a")
-    for arguments in ["srv/a maintain", "srv/a --", "-- maintain"] {
-      expect run_command(arguments)
-        == refusal("expected FOLDER... -- COMMAND [ARGUMENT...] (see --help)")
-    }
-
-    for option in [
-      "--first 0",
-      "--growth 1",
-      "--max-wave 0",
-      "--max-failures 101%",
-      "--timeout 0s",
-      `--mask {pid}`,
-    ] {
-      expect run_command("{option} {six} -- maintain").exit_code == 2
-    }
-
-    expect not Exec.calls.any(call => call[0] == "maintain")
-  })
-}
-
-test "a report that nobody reads is exit 4" {
-  with_fleet([], () => {
-    process = start_command("{six} -- maintain")
-    process.close_output()
-    expect process.wait_for_exit(1m) == 4
-    expect not process.stderr().contains("== 6 targets")
-  })
-}
-
-test "the report goes to standard error if Ctrl-C also ended its reader" {
-  with_fleet([Script { steps: [:sleep(1h)] }], () => {
-    process = start_command("{six} -- maintain")
-    _ = tasks.sleep(1m)
-    process.close_output()
-    process.signal(:int)
-    expect process.wait_for_exit(1m) == 130
-    expect process.stderr().contains("== 3 targets: never started\n   srv/d srv/e srv/f\n")
   })
 }
 
@@ -772,28 +526,6 @@ test "a record that can't be updated stops the run with exit 5, even if nobody r
     expect process.stderr().contains("fanfold: the record couldn't be updated: run: ")
     expect not is_read or process.stdout().contains("\nHalted after 1 wave: 3 of 6 run, 0 failed")
   })
-}
-
-test "a file that can't be recorded to or shown is refused" {
-  with_fleet([], () => {
-    scenarios.write_file("notes", "mine")
-    expect run_command("--record notes {six} -- maintain") == refusal("notes: it already exists")
-    expect run_command("--record absent/run {six} -- maintain").exit_code == 2
-    expect run_command("--record run srv/z -- maintain") == refusal("srv/z: no such folder")
-    expect run_command("--show run") == refusal("run: no such file or folder")
-    expect run_command("--show notes") == refusal("notes: not a record of a run")
-    expect run_command("--show srv") == refusal("srv: not a record of a run")
-    for rest in ["srv/a", "--", "-- maintain", "--first 3", "--max-failures 1", "--record run"] {
-      expect run_command("--show notes {rest}") == refusal("--show takes nothing else (see --help)")
-    }
-
-    expect scenarios.read_file("notes") == "mine" and started_folders().is_empty()
-  })
-}
-
-fn exit_and_report(arguments: Str) -> (Int, Text) {
-  result = run_command(arguments)
-  (result.exit_code, result.stdout)
 }
 
 test "a run goes on from each halt, and its report covers all of it" {
@@ -1235,15 +967,5 @@ test "a resume that's refused launches nothing and saves nothing" {
     expect run_command("--resume other") == refusal("other: no such file or folder")
     expect run_command("--resume srv/a/x") == refusal("srv/a/x: not a record of a run")
     expect scenarios.read_file_bytes("run") == saved and started_folders().size == 3
-  })
-}
-
-test "the help shows each form, and the options" {
-  with_fleet([], () => {
-    (exit_code, help) = exit_and_report("--help")
-    expect exit_code == 0 and help.count("usage:") == 1
-    expect help.contains("fanfold --record FILE [OPTIONS] FOLDER... -- COMMAND [ARGUMENT...]\n")
-    expect help.contains("fanfold --resume FILE [--accept TARGET]... [OPTIONS] [FOLDER...]\n")
-    expect help.contains("fanfold --show FILE\n") and help.contains("\n  --growth N ")
   })
 }
