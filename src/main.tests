@@ -1,7 +1,6 @@
 // These tests run the real main on a simulated machine. The scripts in test/ use real processes.
 import codec
 import exec { Script }
-import net
 import sim
 import tasks
 import server/scenarios { CommandResult, HostProcess, run_command, start_command }
@@ -65,75 +64,6 @@ pub fn exit_and_report(arguments: Str) -> (Int, Text) {
   (result.exit_code, result.stdout)
 }
 
-test "a command that hangs is stopped, and keeps what it printed" {
-  hangs = Script { steps: [:stdout("ok\n"), :sleep(1h)] }
-  with_fleet([ok(), hangs, Script { ..hangs, ignores_signals: true }], () => {
-    result = run_command("--timeout 1m {six} -- maintain")
-    expect result.exit_code == 3
-    expect result.stdout.contains("timed out, then killed by SIGTERM\n   srv/b\n   stdout: same")
-    expect result.stdout.contains("timed out, then killed by SIGKILL\n   srv/c\n   stdout: same")
-  })
-}
-
-test "a signal stops the running commands, and every target is still reported" {
-  signal: SignalKind = each(:int, :term, :hup)
-  with_fleet([ok(), Script { steps: [:sleep(1h)] }], () => {
-    process = start_command("--max-failures 100% {six} -- maintain")
-    _ = tasks.sleep(1m)
-    process.signal(signal)
-    expect process.wait_for_exit(1m) == 128 + signal.number
-    expect process.stdout().contains("== 2 targets: exit 0\n   srv/a srv/c\n")
-    expect process.stdout().contains("interrupted, then killed by SIGTERM\n   srv/b\n")
-    expect process.stdout().contains("never started\n   srv/d srv/e srv/f\n\nInterrupted by SIG")
-  })
-}
-
-test "a signal during a launch leaves the rest of the wave unstarted" {
-  with_fleet([Script {}], () => {
-    process = start_command("--first 6 {six} -- maintain")
-    while Exec.calls.count(call => call[0] == "maintain") < 3 { _ = tasks.yield_now() }
-    process.signal(:int)
-    expect process.wait_for_exit(1m) == 130
-    launched = Exec.calls.count(call => call[0] == "maintain")
-    unstarted = six.words().list()[launched..].join(" ")
-    expect process.stdout().contains("never started\n   {unstarted}\n")
-    expect process.stdout().contains(": exit 0, unfamiliar\n   srv/a\n")
-  })
-}
-
-test "a command that can't be launched is a failure of its targets" {
-  with_fleet([], () => {
-    Exec.only_scripts = true
-    result = run_command("{six} -- absent")
-    expect result.exit_code == 3
-    expect result.stdout.starts_with("== 3 targets: couldn't launch: no such program\n")
-  })
-}
-
-test "a launch that's short of files is tried again once another command has ended" {
-  with_fleet([Script { steps: [:sleep(1m), :stdout("ok\n")] }], () => {
-    process = start_command("{six} -- maintain")
-    wait_for_first_launch(process)
-    Exec.spawn.answer_next(:failed(:too_many))
-    _ = tasks.sleep(30s)
-    expect started_folders().size < 3
-    expect process.wait_for_exit(1m) == 0
-    expect started_folders().join(" ") == six
-  })
-}
-
-test "a launch that may have begun the command isn't tried again" {
-  reason: system.FsError = each(:busy, :other)
-  with_fleet([Script { steps: [:sleep(1m)] }], () => {
-    process = start_command("{six} -- maintain")
-    wait_for_first_launch(process)
-    Exec.spawn.answer_next(:failed(reason))
-    expect process.wait_for_exit(2m) == 3
-    expect process.stdout().contains("1 target: couldn't launch: the system failed, and it may")
-    expect started_folders().size == 2
-  })
-}
-
 // Plays one target's command, as a process on the simulated machine. Its name is split between two
 // writes, and `took` varies the order in which a wave's commands end.
 fn play(plan: Plan) -> u8 {
@@ -169,7 +99,7 @@ fn with_plan(plan: Plan, scene: fn()) {
 }
 
 // Reads each heading of a report, and the targets that are listed below it.
-fn lists_in(report: Str) -> List<Listed> {
+pub fn lists_in(report: Str) -> List<Listed> {
   var lists = List<Listed>()
   for line in report.lines() {
     if line.starts_with("== ") { lists.push(Listed { heading: line, targets: [] }) }
@@ -394,84 +324,6 @@ test "a resume's folders, limits and accepted results are saved together or not 
     }
 
     expect started_folders().size == 3
-  })
-}
-
-// Output takes no time on the simulated machine. With this, each byte keeps fanfold busy for 1 s.
-type SlowPipes {}
-
-SlowPipes is Net {
-  fn read_some(self, pipe: net.Conn, edit into: List<u8>, max_bytes: Int) -> Net.read_some {
-    answer = Net.read_some(pipe, edit into, max_bytes)
-    if answer is :ok(size) { Sim.block_core(size * 1000) }
-    answer
-  }
-
-  forward listen, listen_as, accept, connect, connect_public, read, peek, peer_key, is_open
-  forward write, write_pieces, write_counted, write_some, bytes_written, unacked_bytes
-  forward wait_for_any, wait_for_close, cancel_on_close, cancel_holder, keep_open, attach_to_task
-  forward shutdown, close, reset_on_close
-}
-
-fn slow_main() -> u8 {
-  with Net = SlowPipes {} { main() }
-}
-
-// A command that prints at its start, and would exit just before or just after its time is up.
-data Talker { stdout_bytes: FewBytes, stderr_bytes: FewBytes, is_late: Bool }
-type FewBytes = Int where 0 <= it <= 20
-type Talkers = List<Talker> where 1 <= it.size <= 8
-
-test "a command has its timeout, plus the time spent on the others' output" (talkers: Talkers) {
-  scenarios.run(slow_main, autostart: false, () => {
-    all_bytes = talkers.sum(talker => talker.stdout_bytes + talker.stderr_bytes)
-    for talker in talkers {
-      allowed = 1m + 1s * (all_bytes - talker.stdout_bytes - talker.stderr_bytes)
-      Exec.register_once("maintain", Script {
-        steps: [
-          :sleep(1s),
-          :stdout("x".repeat(talker.stdout_bytes)),
-          :stderr("x".repeat(talker.stderr_bytes)),
-          :sleep(allowed - 1s + if talker.is_late { 500ms } else { -500ms }),
-        ],
-      })
-    }
-
-    names = List.filled_by(talkers.size, target => model.name_of(target))
-    lists = lists_in(run_in(names.join(" "), "--first 8 --timeout 1m").stdout)
-    for target, talker in talkers {
-      ending = if talker.is_late { ": timed out, then killed by SIGTERM" } else { ": exit 0" }
-      own = lists.first_where(list => list.targets.has(names[target])) else panic("it's listed")
-      expect own.heading.trim_suffix(", unfamiliar").ends_with(ending)
-    }
-  })
-}
-
-// Fanfold runs for a while, and is then suspended for a while.
-data Pause { after_ms: PauseStart, seconds: u8 }
-type PauseStart = Int where 1 <= it <= 1500
-type Pauses = List<Pause> where it.size <= 5
-
-test "a command has its timeout, plus the time that fanfold is suspended" (pauses: Pauses) {
-  // Each of the pauses may add a tenth of a second.
-  allowed = 10s + 1s * pauses.sum(pause => Int(pause.seconds))
-  scripts = [allowed - 100ms, allowed + 100ms * (pauses.size + 1)].map(time => Script {
-    steps: [:sleep(time)],
-  })
-
-  with_fleet(scripts, () => {
-    process = start_command("--timeout 10s srv/a srv/b -- maintain")
-    while started_folders().size < 2 { _ = tasks.yield_now() }
-    for pause in pauses {
-      _ = tasks.sleep(1ms * pause.after_ms)
-      process.signal(:stop)  // The simulated machine has no job control, so this stands for Ctrl-Z.
-      _ = tasks.sleep(1s * Int(pause.seconds))
-      process.signal(:cont)
-    }
-
-    expect process.wait_for_exit(1m) == 1
-    expect process.stdout().contains("== 1 target: exit 0\n   srv/a\n")
-    expect process.stdout().contains("== 1 target: timed out, then killed by SIGTERM\n   srv/b\n")
   })
 }
 
