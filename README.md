@@ -303,8 +303,8 @@ Besides the jobs named above:
 - **Records.** One with any byte changed, or of any other size, must be refused. Surviving a power
   cut is tested on a simulated disk, and relies on the disk writing a sector whole or not at all.
 
-src/main.tests runs the whole program on a simulated machine. It compares generated runs of up to 30
-targets, and resumes that add more, with a simple model. It checks that every target is accounted for
+The tests in src/main_tests/ run the whole program on a simulated machine. They compare generated runs of up to 30
+targets, and resumes that add more, with a simple model. They check that every target is accounted for
 under signals, kills, power cuts, disk faults and two resumes at once.
 The scripts in test/ run real processes in up to a thousand folders, with every exit code.
 slow/long_pause.sh, which is run by hand, suspends runs for over 30 s in the middle of their launches.

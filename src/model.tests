@@ -1,4 +1,4 @@
-// A slow, plain model of a whole run, for src/main.tests. It's written from SPEC.md, NOTES.md and
+// A slow, plain model of a whole run, for src/main_tests/. It's written from SPEC.md, NOTES.md and
 // README.md, and uses none of the program's code.
 import unix { SignalKind }
 
