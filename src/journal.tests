@@ -1,6 +1,7 @@
 import file_details
 import system { FakeDisk }
 import tasks
+import unix { FileControl }
 
 with Fs, Disk, FileInfo, FileControl = FakeDisk.new()
 
@@ -13,6 +14,21 @@ fn make_journal() {
 fn add_to_journal(more: [u8]) {
   var journal = open("run").0
   journal.add(more)
+}
+
+// Stands for another process that gets to a file just before it's locked, and leaves these bytes.
+type Rival { leaves: List<u8> }
+
+Rival is FileControl {
+  fn flock(self, file: system.OpenFile, mode: system.Lock) -> FileControl.flock {
+    expect Disk.write_at(file, 0, @leaves) is :done
+    FileControl.flock(file, mode)
+  }
+
+  forward reopen, check_write_access_in, open_append, append, set_crash_log, set_crash_file
+  forward make_pipe_in, remove_in, remove_folder_in, rename_new_in, swap_in, link_in, symlink_in
+  forward any_link_in, chmod_in, chown_in, set_times_in, sync_filesystem, send_to_drive
+  forward set_attribute, clone_file
 }
 
 test "a journal has all that was added, and only its owner can read it" {
@@ -33,6 +49,15 @@ test "a journal that can't be locked isn't made" {
   FileControl.flock.answer_next(:failed(:unsupported))
   expect create("run", "one") fails io.Error { reason: :unsupported, .. }
   expect not io.exists("run")
+}
+
+test "a new journal that another process added to first is left to that one" {
+  make_journal()
+  with FileControl = Rival { leaves: io.read("run") } {
+    expect create("new", "one") fails Problem.in_use
+  }
+
+  expect read("new") == "one two".bytes
 }
 
 test "a writer waits for a reader" {

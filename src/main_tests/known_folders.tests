@@ -123,3 +123,13 @@ test "a target is known on a disk whose device number has changed" {
     expect run_command("--resume run srv/b").exit_code == 0
   })
 }
+
+test "an earlier target that may not be looked at doesn't stop folders from being added" {
+  with_fleet([], () => {
+    expect run_command("--record run srv/a -- maintain").exit_code == 0
+    scenarios.main_host().edit_disk(disk => disk.denied.push("srv/a"))
+    expect run_command("srv/a -- maintain") == refusal("srv/a: access is denied")
+    expect run_command("--resume run srv/b").exit_code == 0
+    expect started_folders() == ["srv/a", "srv/b"]
+  })
+}
