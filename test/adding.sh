@@ -3,21 +3,15 @@
 set -eu
 . "$(dirname "$0")/helpers.sh"
 top=$(pwd -P)
-count_runs='echo x >> ran; echo "$FANFOLD_NAME is pid $$ in $FANFOLD_PATH"; [ ! -e broken ]'
+count_runs="$note_run"'; echo "$FANFOLD_NAME is pid $$ in $FANFOLD_PATH"; [ ! -e broken ]'
 
-# Checks that a resume refuses the folder, for this reason, and changes nothing.
+# Checks that a resume of this record refuses the folder, for this reason, and changes nothing.
 expect_refusal() {
-  cp "$top/run" "$top/before"
-  expect_exit 2 --resume "$top/run" --max-failures 9 "$top/spare" "$1"
-  grep -qF -- "$2" err || fail "$1 was refused for another reason: $(cat err)"
-  cmp -s "$top/run" "$top/before" || fail "refusing $1 changed the record"
-  [ ! -e "$top/spare/ran" ] || fail "refusing $1 launched something"
-}
-
-expect_ran_once() {
-  for folder in "$@"; do
-    [ "$(cat "$folder/ran")" = x ] || fail "$folder was skipped or run twice"
-  done
+  cp "$top/$1" "$top/before"
+  expect_exit 2 --resume "$top/$1" --max-failures 9 "$top/spare" "$2"
+  grep -qF -- "$3" err || fail "$2 was refused for another reason: $(cat err)"
+  cmp -s "$top/$1" "$top/before" || fail "refusing $2 changed the record"
+  [ ! -e "$top/spare/ran" ] || fail "refusing $2 launched something"
 }
 
 odd=$(printf 'odd \377')
@@ -30,28 +24,28 @@ expect_exit 3 --record run --mask 'pid {number}' \
 # A target is refused by any spelling or link, whether or not it has run.
 ln -s a alias
 for folder in a ./a/ alias east/../a "$top/a" blue removed "./$odd/"; do
-  expect_refusal "$folder" "the same folder as the run's earlier target"
+  expect_refusal run "$folder" "the same folder as the run's earlier target"
 done
 
 # So is one that was moved, if a link was left in its place, or that was made again.
 mv moved arrived
 ln -s arrived moved
-expect_refusal arrived 'earlier target moved'
+expect_refusal run arrived 'earlier target moved'
 rmdir removed
 mkdir removed
-expect_refusal "$top/removed" 'earlier target removed'
+expect_refusal run "$top/removed" 'earlier target removed'
 
 # A link that was turned elsewhere keeps its name and its first folder.
 ln -sfn green current
-expect_refusal current 'written the same'
-expect_refusal blue 'earlier target current'
+expect_refusal run current 'written the same'
+expect_refusal run blue 'earlier target current'
 
 # Folders are found from the working directory, but each needs a name of its own in the report.
 # Earlier targets that can't be found don't get in the way.
 rmdir removed looped
 ln -s looped looped
 cd east
-expect_refusal a 'written the same'
+expect_refusal run a 'written the same'
 expect_exit 3 --resume ../run new ../east/a ../green
 expect_line 'Halted after 1 wave: 3 of 9 run, 1 failed (limit 0), 0 unfamiliar (limit 0).'
 
@@ -62,7 +56,9 @@ expect_group '6 targets: exit 0' "a current \$'odd \\xff' new ../east/a ../green
 expect_exit 1 --resume ../run --accept new
 expect_line 'Finished after 2 waves: 9 of 9 run, 3 failed (limit 3), 0 unfamiliar (limit 0).'
 cd ..
-expect_ran_once a arrived blue "$odd" east/new east/a green
+expect_ran_once a "$odd" east/new east/a green
+expect_ran_once_as arrived moved
+expect_ran_once_as blue current
 
 # Many resumes at once add the same folders just once.
 make_fleet 200
@@ -78,22 +74,16 @@ mkdir db-1
 expect_exit 0 --record renamed --mask 'pid {number}' db-1 -- sh -c "$count_runs"
 mv db-1 db-9
 ln -s db-9 db-link
-cp renamed before
-for folder in db-9 db-link; do
-  expect_exit 2 --resume renamed "$folder"
-  grep -qF 'earlier target db-1' err || fail "$folder was refused for another reason: $(cat err)"
-done
-cmp -s renamed before || fail 'refusing a renamed folder changed the record'
-expect_ran_once db-9
+for folder in db-9 db-link; do expect_refusal renamed "$folder" 'earlier target db-1'; done
+expect_ran_once_as db-9 db-1
 
 # So is a folder that was made at a waiting target's path, and had its turn there.
 mkdir db-2 db-3
 expect_exit 0 --record remade --first 1 db-2 db-3 -- sh -c \
-  'echo x >> ran; [ $FANFOLD_NAME = db-3 ] || { mv ../db-3 ../db-old; mkdir ../db-3; }'
+  "$note_run"'; [ $FANFOLD_NAME = db-3 ] || { mv ../db-3 ../db-old; mkdir ../db-3; }'
 mv db-3 db-8
-expect_exit 2 --resume remade db-8
-grep -qF 'earlier target db-3' err || fail "db-8 was refused for another reason: $(cat err)"
-expect_ran_once db-8
+expect_refusal remade db-8 'earlier target db-3'
+expect_ran_once_as db-8 db-3
 
 # A copy is a new folder, which is README.md's way past a wrong refusal.
 cp -a db-9 db-copy

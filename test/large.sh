@@ -23,10 +23,10 @@ expect_line '== 2 targets: exit 0'
 # A wave that needs more pipes than may be open still runs every target, once.
 (
   ulimit -n 64
-  expect_exit 0 --first 200 svc-* -- sh -c 'echo "$FANFOLD_NAME" >> ran; sleep 0.05; echo done'
+  expect_exit 0 --first 200 svc-* -- sh -c "$note_run; sleep 0.05; echo done"
 )
 expect_line '== 200 targets: exit 0'
-[ "$(cat svc-*/ran)" = "$(ls -d svc-*)" ] || fail 'a target was skipped or run twice'
+expect_ran_once svc-*
 
 # Pipes are read even while a wide wave is still being launched. So its first command gets past a
 # full pipe before its last one begins.

@@ -10,18 +10,6 @@ begin() {
   cd "$top/$1"
 }
 
-wait_for() {
-  for _ in $(seq 3000); do
-    [ ! -e "$1" ] || return 0
-    sleep 0.01
-  done
-  fail "$1 never appeared"
-}
-
-expect_each_ran_once() {
-  [ "$(cat svc-*/ran)" = "$(ls -d svc-*)" ] || fail 'a target was skipped or run twice'
-}
-
 # A resume works from anywhere, with the saved masks and the current environment, though the first
 # working directory has gone. The record is private, but the commands' own files are as usual.
 begin elsewhere
@@ -52,9 +40,9 @@ expect_group "1 target: couldn't launch: its path now leads elsewhere" ../curren
 begin killed
 make_fleet 12
 "$PROGRAM" --record run svc-* -- sh -c \
-  'echo "$FANFOLD_NAME" >> ran; case $FANFOLD_NAME in svc-0[4-9]) touch up; exec sleep 60 ;; esac' \
+  "$note_run"'; case $FANFOLD_NAME in svc-0[4-9]) touch up; exec sleep 60 ;; esac' \
   > /dev/null 2>&1 &
-tool=$!
+job=$!
 for folder in svc-0[4-9]; do wait_for "$folder/up"; done
 ln run hard
 ln -s run soft
@@ -62,45 +50,44 @@ for name in run hard soft; do
   expect_exit 2 --resume "$name"
   expect_exit 2 --show "$name"
 done
-kill -KILL "$tool"
-wait "$tool" || true
+kill -KILL "$job"
+expect_job_exit 137
 expect_exit 3 --show run
 expect_group '6 targets: result unknown' 'svc-04 svc-05 svc-06 svc-07 svc-08 svc-09'
 expect_line 'Halted after 2 waves: 9 of 12 run, 6 failed (limit 0), 0 unfamiliar (limit 0).'
 expect_exit 2 --resume run --accept svc-04
 for name in soft hard run; do expect_exit 1 --resume "$name" --max-failures 6; done
 expect_line 'Finished after 3 waves: 12 of 12 run, 6 failed (limit 6), 0 unfamiliar (limit 0).'
-expect_each_ran_once
+expect_ran_once svc-*
 
 # An interrupted target stays a failure. A service that was left running doesn't keep the lock.
 begin interrupted
 make_fleet 6
-"$PROGRAM" --record run --first 1 --max-wave 1 --max-failures 1 svc-* -- sh -c '
-  echo "$FANFOLD_NAME" >> ran
+"$PROGRAM" --record run --first 1 --max-wave 1 --max-failures 1 svc-* -- sh -c "$note_run"'
   case $FANFOLD_NAME in
     svc-1) sleep 60 > /dev/null 2>&1 & echo $! > service ;;
     svc-2) touch up; exec sleep 60 ;;
   esac' > out 2> err &
-tool=$!
+job=$!
 wait_for svc-2/up
-kill -TERM "$tool"
-wait "$tool" || true
+kill -TERM "$job"
+expect_job_exit 143
 expect_line 'Interrupted by SIGTERM after 2 waves: 2 of 6 run, 1 failed (limit 1), 0 unfamiliar (limit 0).'
 expect_exit 3 --show run
 expect_line 'Halted after 2 waves: 2 of 6 run, 1 failed (limit 1), 0 unfamiliar (limit 0).'
 expect_exit 1 --resume run
 expect_group '1 target: interrupted, then killed by SIGTERM' svc-2
-expect_each_ran_once
+expect_ran_once svc-*
 kill "$(cat svc-1/service)"
 
 # Many resumes at once run each target once.
 begin racing
 make_fleet 200
 touch svc-001/broken
-expect_exit 3 --record run svc-* -- sh -c 'echo "$FANFOLD_NAME" >> ran; [ ! -e broken ]'
+expect_exit 3 --record run svc-* -- sh -c "$note_run; [ ! -e broken ]"
 for _ in $(seq 8); do "$PROGRAM" --resume run --max-failures 1 > /dev/null 2>&1 & done
 wait
-expect_each_ran_once
+expect_ran_once svc-*
 expect_exit 1 --show run
 expect_line '== 199 targets: exit 0'
 

@@ -6,9 +6,9 @@ make_fleet 200
 
 # Each command runs once, in its own folder, with its variables and no input.
 echo 'not for the commands' | expect_exit 0 svc-* -- sh -c \
-  'cat; [ "$FANFOLD_PATH" = "$(pwd -P)" ] && echo "$FANFOLD_NAME" >> ran'
+  'cat; [ "$FANFOLD_PATH" = "$(pwd -P)" ] && '"$note_run"
 expect_line '== 200 targets: exit 0'
-[ "$(cat svc-*/ran)" = "$(ls -d svc-*)" ] || fail 'a target was skipped or run twice'
+expect_ran_once svc-*
 
 # The command's arguments are passed on untouched.
 expect_exit 0 svc-001 -- printf '[%s]%s%s%s%s\n' '' -- - --first '$HOME'
@@ -36,8 +36,8 @@ expect_exit 2 svc-001 alias -- true
 # A link that's turned to such a folder during the run doesn't have the command run there again.
 mkdir blue green
 ln -s blue current
-expect_exit 1 --first 1 green current -- sh -c 'echo once >> ran; ln -sfn green ../current'
-[ "$(cat green/ran)" = once ] || fail 'the command ran twice in one folder'
+expect_exit 1 --first 1 green current -- sh -c "$note_run; ln -sfn green ../current"
+expect_ran_once green
 expect_group "1 target: couldn't launch: its path now leads elsewhere" current
 
 # A folder that's made afresh at the same path is still that target.

@@ -4,6 +4,9 @@ set -eu
 . "$(dirname "$0")/helpers.sh"
 make_fleet 6
 
+# Whether a process has written its ID to this file, and then ended.
+has_ended() { [ -s "$1" ] && ! is_running "$1"; }
+
 # A timeout reaches even a process that left the session, and a clean exit afterward isn't a success.
 expect_exit 1 --timeout 2s svc-1 -- sh -c 'trap "exit 0" TERM; setsid sleep 60 & echo $! > pid; wait'
 expect_line '== 1 target: timed out, then exit 0'
@@ -32,15 +35,10 @@ expect_line '== 1 target: exit 7'
 # SIGTERM is noticed while a command floods its pipe. Each command gets to clean up, and is reported.
 "$PROGRAM" svc-* -- sh -c \
   'trap "echo cleaned up >&2; exit 0" TERM; yes & echo $! > flooding; wait' > out 2> err &
-tool=$!
-for _ in $(seq 1000); do
-  [ "$(cat svc-*/flooding 2> /dev/null | wc -l)" != 3 ] || break
-  sleep 0.01
-done
-kill -TERM "$tool"
-code=0
-wait "$tool" || code=$?
-[ "$code" = 143 ] || fail "exit $code after SIGTERM"
+job=$!
+for folder in svc-[1-3]; do wait_until test -s "$folder/flooding"; done
+kill -TERM "$job"
+expect_job_exit 143
 expect_line '   | cleaned up'
 expect_line '== 3 targets: never started'
 ! is_running svc-1/flooding || fail 'a signal left a process running'
@@ -49,15 +47,10 @@ expect_line '== 3 targets: never started'
 # the report.
 "$PROGRAM" --linger 10m svc-4 -- sh -c 'sleep 40 & echo $! > service; echo $$ > pid; exit 7' \
   > out 2> err &
-tool=$!
-for _ in $(seq 1000); do
-  if [ -s svc-4/pid ] && ! is_running svc-4/pid; then break; fi
-  sleep 0.01
-done
-kill -TERM "$tool"
-code=0
-wait "$tool" || code=$?
-[ "$code" = 143 ] || fail "exit $code after SIGTERM while lingering"
+job=$!
+wait_until has_ended svc-4/pid
+kill -TERM "$job"
+expect_job_exit 143
 expect_line '== 1 target: exit 7, with its output left open'
 is_running svc-4/service || fail 'a signal waited for a service, or killed it'
 kill "$(cat svc-4/service)"
@@ -66,9 +59,7 @@ kill "$(cat svc-4/service)"
 # report that's too long for the pipe.
 mkfifo report
 "$PROGRAM" --keep 10000000 svc-1 -- seq 500000 > report 2> err &
-tool=$!
-{ read -r _; kill -TERM "$tool"; sleep 0.2; cat; } < report > out
-code=0
-wait "$tool" || code=$?
-[ "$code" = 143 ] || fail "exit $code after SIGTERM during the report"
+job=$!
+{ read -r _; kill -TERM "$job"; sleep 0.2; cat; } < report > out
+expect_job_exit 143
 expect_line 'Finished after 1 wave: 1 of 1 run, 0 failed (limit 0), 0 unfamiliar (limit 0).'

@@ -18,14 +18,6 @@ suspend_for() {
   kill -CONT "-$job"
 }
 
-expect_job_exit() {
-  code=0
-  wait "$job" || code=$?
-  [ "$code" = "$1" ] || fail "exit $code and not $1: $(head -c 4000 out)"
-}
-
-wait_for() { until [ -e "$1" ]; do sleep 0.01; done; }
-
 # These commands fill their pipes while nothing is reading them.
 start_job --timeout 3s a b c -- sh -c 'touch up; sleep 1; seq 100000'
 wait_for c/up
