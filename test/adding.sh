@@ -89,3 +89,30 @@ expect_ran_once_as db-8 db-3
 cp -a db-9 db-copy
 expect_exit 0 --resume renamed db-copy
 expect_group '2 targets: exit 0' 'db-1 db-copy'
+
+# Waiting targets that are moved mid-run can't be added again, whatever is left in their places.
+mkdir west west/a west/b west/c west/d
+cd west
+echo 'cd ..; mv b b-old; mv c c-old; ln -s c-old c; mv d d-old; mkdir d' > a/job
+expect_exit 1 --record ../shuffled --first 1 --max-failures 2 a b c d -- sh -c \
+  'test ! -e job || sh job; echo ok'
+expect_report << END
+== 2 targets: exit 0
+   a d
+   stdout:
+   | ok
+
+== 1 target: couldn't launch: its folder is gone
+   b
+   stdout, compared with the most common:
+   - ok
+
+== 1 target: couldn't launch: its path now leads elsewhere
+   c
+   stdout, compared with the most common:
+   - ok
+
+Finished after 3 waves: 4 of 4 run, 2 failed (limit 2), 0 unfamiliar (limit 0).
+END
+expect_refusal shuffled c-old "the same folder as the run's earlier target c"
+expect_refusal shuffled d-old "the inode number of the run's earlier target d"

@@ -42,3 +42,28 @@ expect_group '1 target: exit 127' run-127
 expect_group "1 target: couldn't launch: no such program" run-absent
 expect_group "1 target: couldn't launch: access is denied" run-denied
 expect_group "1 target: couldn't launch: it isn't a program, and has no #! line" run-text
+
+# The same output doesn't fold exit 137 with SIGKILL, and the report is safe to show or to paste.
+mkdir a 'old api' c d
+expect_exit 1 --first 4 --max-failures 2 a 'old api' c d -- sh -c '
+  printf "ok\033[0m\n"
+  case $FANFOLD_NAME in
+    c) exit 137 ;;
+    d) kill -9 $$ ;;
+  esac'
+expect_report << 'END'
+== 2 targets: exit 0
+   a 'old api'
+   stdout:
+   | ok\x1b[0m
+
+== 1 target: exit 137
+   c
+   stdout: same as the most common
+
+== 1 target: killed by SIGKILL
+   d
+   stdout: same as the most common
+
+Finished after 1 wave: 4 of 4 run, 2 failed (limit 2), 0 unfamiliar (limit 0).
+END

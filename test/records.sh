@@ -99,9 +99,19 @@ for name in short pipe /dev/zero /dev/null; do expect_exit 2 --show "$name"; don
 
 # A record that's removed mid-run, or can't grow, stops the run.
 begin unsaved
+mkdir a b c d
+expect_exit 5 --record run a b c d -- rm -f ../run
+grep -qF "the record couldn't be updated" err || fail "no reason was given: $(cat err)"
+expect_report << END
+== 3 targets: exit 0
+   a b c
+
+== 1 target: never started
+   d
+
+Halted after 1 wave: 3 of 4 run, 0 failed (limit 0), 0 unfamiliar (limit 0).
+END
 make_fleet 6
-expect_exit 5 --record run svc-* -- rm -f ../run
-expect_group '3 targets: never started' 'svc-4 svc-5 svc-6'
 code=0
 (ulimit -f 8; exec "$PROGRAM" --record run svc-* -- seq 9000 > /dev/null 2> err) || code=$?
 [ "$code" = 5 ] || fail "exit $code when the record couldn't grow: $(cat err)"

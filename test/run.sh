@@ -29,9 +29,12 @@ expect_line '== 155 targets: never started'
 [ "$(ls svc-*/ran | wc -l)" = 45 ] || fail 'a target was started after the halt'
 [ "$(grep -o 'svc-[0-9]*' out | sort)" = "$(ls -d svc-*)" ] || fail 'a target is missing or repeated'
 
-# A link to a folder that's already named is refused.
+# A folder that's already named is refused, by a link or by another spelling.
 ln -s svc-001 alias
-expect_exit 2 svc-001 alias -- true
+for again in alias ./svc-001/; do
+  expect_exit 2 svc-001 svc-002 "$again" -- true
+  [ ! -s out ] && grep -qF 'the same folder as svc-001' err || fail "$again: $(cat out err)"
+done
 
 # A link that's turned to such a folder during the run doesn't have the command run there again.
 mkdir blue green

@@ -2,7 +2,7 @@
 import exec { Script }
 import tasks
 import server/scenarios { run_command, start_command }
-import ../main { six, with_fleet }
+import ../main { run_in, six, with_fleet }
 
 with scenarios
 
@@ -26,6 +26,53 @@ test "every mask applies to both streams" {
     shown = `   | pid {number} took {number}ms`
     expect result.exit_code == 0
     expect result.stdout.contains("   stdout:\n{shown}\n   stderr:\n{shown}\n")
+  })
+}
+
+test "a rare result is shown as its difference from the most common, once both are masked" {
+  logs = [
+    ("api", "9fa0", "12", "ok\n"),
+    ("db", "c01d", "7.5", "ok\n"),
+    ("web", "77e1", "9", "skipped"),
+  ]
+  scripts = logs.map(((name, commit, took, ending)) => Script {
+    steps: [
+      :stdout("commit {commit}\nstep 1\nstep 2\nstep 3\nstep 4\ntook {took}ms\n{ending}"),
+      :stderr("{name}: cache in /here/{name}/cache\n"),
+    ],
+  })
+
+  with_fleet(scripts, () => {
+    result = run_in("api db web", `--mask 'took {number}ms' --mask 'commit {hex}'`)
+    expect result.exit_code == 1
+    expect result.stdout == """
+      == 2 targets: exit 0
+         api db
+         stdout:
+         | commit \{hex}
+         | step 1
+         | step 2
+         | step 3
+         | step 4
+         | took \{number}ms
+         | ok
+         stderr:
+         | \{name}: cache in \{path}/cache
+
+      == 1 target: exit 0, unfamiliar
+         web
+         stdout, compared with the most common:
+         ... 4 matching lines
+         | step 4
+         | took \{number}ms
+         - ok
+         + skipped
+         \\ no newline at the end
+         stderr: same as the most common
+
+      Finished over a limit after 1 wave: 3 of 3 run, 0 failed (limit 0), 1 unfamiliar (limit 0).
+
+      """
   })
 }
 

@@ -70,6 +70,28 @@ test "a tolerated failure lets the run finish, but not with 0" {
   })
 }
 
+test "a share of failures is judged after each wave, against the targets that have run" {
+  var scripts = List.filled(9, Script {})
+  for locked in [1, 5, 6] { scripts[locked].code = 1 }
+  with_fleet(scripts, () => {
+    result = run_in(twelve, "--first 1 --growth 3 --max-wave 5 --max-failures 25%")
+    expect result.exit_code == 3
+    expect result.stdout == """
+      == 6 targets: exit 0
+         a c d e h i
+
+      == 3 targets: exit 1
+         b f g
+
+      == 3 targets: never started
+         j k l
+
+      Halted after 3 waves: 9 of 12 run, 3 failed (limit 25%), 0 unfamiliar (limit 0).
+
+      """
+  })
+}
+
 test "an unfamiliar result in the last wave is exit 1, unless it's tolerated" {
   (limit, exit_code) = each((0, 1), (1, 0))
   with_fleet([ok(), ok(), ok(), Script {}], () => {
