@@ -124,6 +124,36 @@ test "a target is known on a disk whose device number has changed" {
   })
 }
 
+test "of several folders that would be refused, the same one is always named" {
+  with_fleet([], () => {
+    expect run_in("kept moved srv/a", "--record run").exit_code == 0
+    rename("moved", "renamed")
+    rename("srv/a", "srv/remounted")
+    scenarios.main_host().edit_disk(disk => disk.mount("srv"))
+    make_folders("new")
+
+    // What's on the disk now comes first, then what the record has, and then inode numbers alone.
+    for (folders, start) in [
+      ("kept nowhere", "kept: the same folder as the run's earlier target kept"),
+      ("nowhere kept", "nowhere: no such folder"),
+      ("new new/ kept", "new/: the same folder as new"),
+      ("renamed nowhere", "nowhere: no such folder"),
+      ("renamed kept", "kept: the same folder as the run's earlier target kept"),
+      (
+        "srv/remounted renamed",
+        "renamed: it has the inode number of the run's earlier target moved",
+      ),
+      (
+        "new srv/remounted",
+        "srv/remounted: it has the inode number of the run's earlier target srv/a",
+      ),
+    ] {
+      result = run_command("--resume run {folders}")
+      expect result.exit_code == 2 and result.stderr.starts_with("fanfold: {start}")
+    }
+  })
+}
+
 test "an earlier target that may not be looked at doesn't stop folders from being added" {
   with_fleet([], () => {
     expect run_command("--record run srv/a -- maintain").exit_code == 0
