@@ -8,6 +8,7 @@ import io
 import sockets { SignalQueue }
 import system
 import unix { SignalKind }
+import ./admission
 import ./journal { Journal }
 import ./options { NewRun, Resumption }
 import ./record { Recorder, SavedRun }
@@ -316,7 +317,7 @@ fn refuse(message: Str) -> u8 {
 }
 
 fn start(request: NewRun) -> ExitCode {
-  targets = target.resolve_all(request.folders)
+  targets = admission.admit(request.folders, [])
   recorder = if request.record is some(path) {
     Recorder.create(path, request.job, request.policy, targets)
   } else {
@@ -345,7 +346,7 @@ fn resume(request: Resumption) -> ExitCode {
   var (saved, recorder) = record.resume(request.record)
   var SavedRun { job, targets, rollout } = take saved
   earlier = (rollout.policy, rollout.accepted.size)
-  added = record.resolve_new(request.folders, targets)
+  added = admission.admit(request.folders, targets)
   targets.extend(added)
   rollout.add_targets(added.size)
   rollout.change_limits(request.limits)
@@ -406,7 +407,7 @@ fn main() -> u8 {
   // A run with no record is refused only for a folder.
   claim not options.read returned :start(NewRun { record: none, .. })
     or run returned _
-    or not target.resolve_all returned _
+    or not admission.admit returned _
 
   request = options.read() catch e { return options.report(e) }
   exit = {

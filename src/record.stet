@@ -6,7 +6,6 @@ import system
 import ./journal { Journal }
 import ./outcome { Outcome }
 import ./policy { NewLimits, Policy }
-import ./printable
 import ./rollout { Rollout }
 import ./runner { Job }
 import ./target { FolderId, Target }
@@ -81,49 +80,6 @@ pub fn resume(path: Path) -> (SavedRun, Recorder) {
   })
 
   (saved, Recorder { journal: file, numbers })
-}
-
-// Checks the folders that a resume would add after a saved run's targets.
-pub fn resolve_new(folders: [Path], earlier: [Target]) -> List<Target> {
-  claim if succeeds {
-    result.size == folders.size and every index, each in result {
-      identical(each.folder, folders[index]) and each.is_apart_from(earlier)
-    }
-  }
-
-  if folders.is_empty() { return [] }
-
-  var taken: target.Taken = Map(), lost_inodes = Map<Int, Text>()
-  for each in earlier {
-    current = current_id(each)
-    if current is some(id) {
-      taken[id] = "the run's earlier target {printable.word(each.label)}"
-    }
-
-    for id in each.ids {
-      if current?.inode != id.inode { lost_inodes[id.inode] = each.label }
-    }
-  }
-
-  added = target.resolve_all(folders, taken)
-  target.check_new(added, earlier)
-
-  // A disk can have another device number after a restart. So a folder that has left its path is
-  // looked for by its inode alone.
-  for each in added {
-    for id in each.ids {
-      if lost_inodes.get(id.inode) is some(owner) { target.refuse_as_renamed(each.label, owner) }
-    }
-  }
-
-  added
-}
-
-// What an earlier target's real path leads to now. That's none if it's gone, is closed to us or is
-// a loop of links.
-fn current_id(earlier: Target) -> FolderId? {
-  stat = io.stat(earlier.real_folder()) catch io.Error { reason: :denied | :invalid, .. } { none }
-  target.id_of(try stat)
 }
 
 // These are saved as one event, so a kill can't keep some of them and lose the rest.
