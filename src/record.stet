@@ -39,6 +39,9 @@ type SavedResult = first(Outcome) | again(number: Size)
 Beginning is Bytes { is_saved = true }
 Event is Bytes { is_saved = true }
 
+// All that a record holds, in order.
+data History { beginning: Beginning, events: List<Event> }
+
 // A run as its record has it.
 pub data SavedRun { job: Job, targets: List<Target>, rollout: Rollout }
   where rollout.target_count == targets.size
@@ -70,13 +73,14 @@ pub fn resume(path: Path) -> (SavedRun, Recorder) {
     any journal.open(_) returned (_, found) { contents == found }
   }
 
+  claim before replay(history) { last parse returned parsed and identical(history, parsed) }
   claim if succeeds {
-    last replay returned replayed and identical(result.0.rollout, replayed)
+    last replay returned replayed and identical(result.0, replayed.0)
   }
 
   (file, (saved, numbers)) = naming(path, () => {
     (opened, contents) = journal.open(path)
-    (opened, parse(contents))
+    (opened, replay(parse(contents)))
   })
 
   (saved, Recorder { journal: file, numbers })
@@ -132,64 +136,59 @@ fn Recorder.add(edit self, event: Event) {
   file.add(bytes.encode(event)) catch e { @error = e }
 }
 
-pub fn read(path: Path) -> SavedRun { naming(path, () => parse(journal.read(path)).0) }
+pub fn read(path: Path) -> SavedRun { naming(path, () => replay(parse(journal.read(path))).0) }
 
 // Puts the file's name in the message, if it's refused.
 fn naming<T: Owned>(path: Path, use: fn() -> T fails journal.Problem | io.Error) -> T {
   use() catch journal.Problem(problem) { target.refuse(path.display(), problem.reason) }
 }
 
-// Also returns the number of each outcome.
-fn parse(contents: [u8]) -> (SavedRun, Map<Outcome, Size>) {
+fn parse(contents: [u8]) -> History {
   var at = 0
   beginning = bytes.try_decode_at<Beginning>(contents, edit at) else fail journal.Problem.damaged
-
-  // Remade folders are set aside, so that each wave's end comes just after its beginning.
-  var events = List<Event>(), later_ids = Map<Text, List<FolderId>>()
+  var events = List<Event>()
   while at < contents.size {
-    match bytes.try_decode_at<Event>(contents, edit at) else fail journal.Problem.damaged {
-      :remade(found) => later_ids.get_or_insert(found.label, []).push(found.id)
-      event => events.push(event)
-    }
+    events.push(bytes.try_decode_at<Event>(contents, edit at) else fail journal.Problem.damaged)
   }
 
-  var numbers = Map<Outcome, Size>()
-  rollout = replay(beginning, events, edit numbers)
-  var targets = beginning.targets.map(each => restored(each))
-  for event in events {
-    if event is :amended(amendment) { targets += amendment.added.map(each => restored(each)) }
-  }
-
-  for edit each in targets {
-    if later_ids.get(each.label) is some(ids) { each.ids.extend(ids) }
-  }
-
-  (SavedRun { job: beginning.job, targets, rollout }, numbers)
+  History { beginning, events }
 }
 
 // How many targets the event at `index` may have launched.
 spec fn launched_by(events: [Event], index: Int) -> Int {
-  match (events.get(index), events.get(index + 1)) {
-    (some(:wave_began(_)), some(:wave_ended(results))) => results.size
-    (some(:wave_began(size)), _) => size
+  match events.get(index) {
+    some(:wave_began(size)) => match events[index + 1..].first_where(
+      later => later is not :remade(_)
+    ) {
+      some(:wave_ended(results)) => results.size
+      else => size
+    }
     else => 0
   }
 }
 
-fn replay(beginning: Beginning, events: [Event], edit numbers: Map<Outcome, Size>) -> Rollout {
+// Also returns the number of each outcome.
+fn replay(history: History) -> (SavedRun, Map<Outcome, Size>) {
   // The next wave begins just after the last target that may have been launched.
   claim if succeeds {
-    result.judged() == range_list(0, events.size).sum(index => launched_by(events, index))
+    result.0.rollout.judged()
+      == range_list(0, history.events.size).sum(index => launched_by(history.events, index))
   }
 
-  var rollout = Rollout.new(beginning.policy, beginning.targets.size)
+  History { beginning, events } = history
+  var targets = beginning.targets.map(each => restored(each))
+  var rollout = Rollout.new(beginning.policy, targets.size)
+  var numbers = Map<Outcome, Size>(), later_ids = Map<Text, List<FolderId>>()
   for index, event in events {
     invariant rollout.judged() == range_list(0, index).sum(each => launched_by(events, each))
 
     match event {
       :wave_began(size) => {
         if size > rollout.target_count - rollout.judged() { fail journal.Problem.damaged }
-        outcomes = if events.get(index + 1) is some(:wave_ended(results)) {
+
+        // Only remade folders come between a wave's beginning and its end, if that was saved.
+        ending = events[index + 1..].first_where(later => later is not :remade(_))
+        outcomes = if ending is some(:wave_ended(results)) {
           outcomes_of(results, edit numbers)
         } else {
           List.filled(size, Outcome { status: :unknown })
@@ -199,8 +198,10 @@ fn replay(beginning: Beginning, events: [Event], edit numbers: Map<Outcome, Size
         prove outcomes.size == launched_by(events, index)
         rollout.judge(outcomes)
       }
-      :wave_ended(_) | :remade(_) => {}
+      :wave_ended(_) => {}  // It was read along with its beginning.
+      :remade(found) => later_ids.get_or_insert(found.label, []).push(found.id)
       :amended(amendment) => {
+        targets += amendment.added.map(each => restored(each))
         rollout.add_targets(amendment.added.size)
         rollout.change_limits(amendment.limits)
         for place in amendment.accepted {
@@ -210,7 +211,11 @@ fn replay(beginning: Beginning, events: [Event], edit numbers: Map<Outcome, Size
     }
   }
 
-  rollout
+  for edit each in targets {
+    if later_ids.get(each.label) is some(ids) { each.ids.extend(ids) }
+  }
+
+  (SavedRun { job: beginning.job, targets, rollout }, numbers)
 }
 
 fn outcomes_of(results: [SavedResult], edit numbers: Map<Outcome, Size>) -> List<Outcome> {
