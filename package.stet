@@ -5,6 +5,6 @@ limits src/main.stet
   may read anything
   may edit $--record, $--resume
   may run anything
-  only src/runner may use exec.any_program
+  only src/launcher may use exec.any_program
   only src/record, src/target may use system.any_path
   only src/journal may use files except files.read

@@ -9,12 +9,13 @@ import sockets { SignalQueue }
 import system
 import unix { SignalKind }
 import ./admission
+import ./job { Job }
 import ./journal { Journal }
 import ./options { NewRun, Resumption }
 import ./record { Recorder, SavedRun }
 import ./report
 import ./rollout { Rollout }
-import ./runner { Job }
+import ./runner
 import ./target { Target }
 
 // No process is started or signaled except as part of a wave.

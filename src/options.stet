@@ -1,8 +1,8 @@
 // The command line.
 import cli
+import ./job { Job }
 import ./pattern { Pattern }
 import ./policy { Growth, Limit, NewLimits, Policy, WaveSize }
-import ./runner { Job }
 
 // Runs a command in many folders in widening waves, and folds matching results together.
 data Options {

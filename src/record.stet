@@ -3,11 +3,11 @@
 import bytes { Bytes }
 import io
 import system
+import ./job { Job }
 import ./journal { Journal }
 import ./outcome { Outcome }
 import ./policy { NewLimits, Policy }
 import ./rollout { Rollout }
-import ./runner { Job }
 import ./target { FolderId, Target }
 
 data Beginning { job: Job, policy: Policy, targets: List<SavedTarget> }

@@ -7,25 +7,16 @@ import system
 import tasks
 import unix { SignalKind }
 import ./capture { Capture }
+import ./endings { is_true_to, status_of }
+import ./job { Job }
 import ./journal { Journal }
+import ./launcher
 import ./mask { Masker }
-import ./outcome { Outcome, Status, Stopped }
-import ./pattern { Pattern }
+import ./outcome { Outcome }
 import ./pipes { Pipes }
 import ./record { Recorder }
-import ./suspension
 import ./target { Target }
 import ./timers { Timers }
-
-pub data Job {
-  program: Text,
-  arguments: List<Text>,
-  masks: List<Pattern>,
-  timeout: Duration,
-  // How long to keep reading after a command exits, if something that it started has its pipes.
-  linger: Duration,
-  keep_bytes: Size,  // of each stream
-}
 
 // How long a command has to clean up, between SIGTERM and SIGKILL.
 const grace = 5s
@@ -194,7 +185,7 @@ fn Runner.launch_when_possible(
   loop {
     @note(signals.next(wait: 0s))
     if @interruption is not none { return none }
-    started = launch(job, target, edit recorder)
+    started = launcher.launch(job, target, edit recorder)
     if started is not :failed(:too_many) or @running.is_empty() { return started }
     @handle_events(signals)
   }
@@ -283,93 +274,5 @@ fn Run.finish(take self, is_stderr_unfinished: Bool) -> Outcome {
     stderr: stderr.finish(),
     is_left_open: ended.status is :exited(_) | :killed(_)
       and (not ended.complete or is_stderr_unfinished),
-  }
-}
-
-fn launch(job: Job, target: Target, edit recorder: Recorder) -> exec.StartResult {
-  folder = {
-    // A link may have been changed since the run began, even to a folder that has had its turn.
-    if io.real_path(target.folder) != target.real_path { return :failed(:changed) }
-    if not recorder.begin_launch(target) { return :failed(:other) }
-    if target.is_real_path_closed() { copy target.folder } else { target.real_folder() }
-  } catch e {
-    return :failed(if e.reason is :missing { :not_folder } else { e.reason })
-  }
-
-  options = exec.Start {
-    output: :pipe,
-    error: :pipe,
-    folder,
-    env: [
-      exec.Variable { name: "FANFOLD_NAME", value: target.name },
-      exec.Variable { name: "FANFOLD_PATH", value: target.real_path },
-    ],
-    // Stopping a command stops all that it started, but one that ends by itself may leave a
-    // service running.
-    group: :tree_until_exit,
-  }
-
-  // A start is given up on after 30 s, even if fanfold spent them suspended.
-  suspension.put_off_during(() => exec.start(exec.any_program(job.program, job.arguments), options))
-}
-
-// Whether `status` says just how the system saw a command end, with its own exit code or signal.
-spec fn is_true_to(status: Status, ending: exec.RunResult) -> Bool {
-  match status {
-    :exited(code) => ending.status == :exited(code)
-    :killed(signal) => ending.status == :killed(signal)
-    :timed_out(stopped) => ending.status is :timed_out and is_true_to_stop(stopped, ending)
-    :interrupted(stopped) => ending.status is :canceled and is_true_to_stop(stopped, ending)
-    :needed_terminal(stopped) =>
-      ending.status is :needs_terminal and is_true_to_stop(stopped, ending)
-    :launch_failed(_) => ending.status is :not_runnable | :failed(_)
-    :unknown => false
-  }
-}
-
-spec fn is_true_to_stop(stopped: Stopped, ending: exec.RunResult) -> Bool {
-  match stopped {
-    :exited(code) => ending.stop_result is some(:exited(seen)) and seen == code
-    :killed(signal) => ending.stop_result is some(:killed(seen)) and seen == signal
-    :unseen => ending.stop_result is not some(:exited(_) | :killed(_))
-  }
-}
-
-fn status_of(ending: exec.RunResult) -> Status {
-  claim is_true_to(result, ending)
-
-  match ending.status {
-    :exited(code) => :exited(code)
-    :killed(signal) => :killed(signal)
-    :not_runnable => :launch_failed("it isn't a program, and has no #! line")
-    :failed(:missing) => :launch_failed("no such program")
-    :failed(:not_folder) => :launch_failed("its folder is gone")
-    :failed(:changed) => :launch_failed("its path now leads elsewhere")
-    :failed(:busy | :canceled | :other) =>
-      :launch_failed("the system failed, and it may have begun")
-    :failed(reason) => :launch_failed("{reason}")
-    :timed_out => :timed_out(how_it_stopped(ending))
-    :needs_terminal => :needed_terminal(how_it_stopped(ending))
-    :canceled => :interrupted(how_it_stopped(ending))
-    :too_large => panic("nothing limits a command's output")
-  }
-}
-
-fn how_it_stopped(ending: exec.RunResult) -> Stopped {
-  match ending.stop_result {
-    some(:exited(code)) => :exited(code)
-    some(:killed(signal)) => :killed(signal)
-    some(:gone | :timed_out) | none => :unseen
-  }
-}
-
-// Two commands that ran are only given one status if they ended in the same way. If they had to be
-// stopped, that includes the exit code or the signal that they then ended with.
-pub proof fn endings_are_told_apart(a: exec.RunResult, b: exec.RunResult) {
-  require status_of(a) == status_of(b)
-  claim a.status is :not_runnable | :failed(_) or a.status == b.status
-  claim if a.status is :timed_out | :canceled | :needs_terminal
-      and a.stop_result is some(:exited(_) | :killed(_)) {
-    a.stop_result == b.stop_result
   }
 }
