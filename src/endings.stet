@@ -1,6 +1,31 @@
-// Turns a command's ending, as the system reports it, into its target's status.
+// Turns the way that a target's turn ended into its status.
 import exec
 import ./outcome { Status, Stopped }
+
+pub type Ending =
+  | seen(exec.RunResult)  // The system reported it, though the command may not have started.
+  | called_off(Obstacle)
+
+// Fanfold's own reasons for not asking the system to start a command.
+pub type Obstacle = folder_gone | path_changed | record_not_updated
+
+// An obstacle and a system error may both give these, and their targets are then folded together.
+const folder_is_gone = "its folder is gone"
+const system_failed = "the system failed, and it may have begun"
+
+pub fn Ending.status(self) -> Status {
+  claim match self {
+    :seen(ending) => is_true_to(result, ending)
+    :called_off(_) => result is :launch_failed(_)
+  }
+
+  match self {
+    :seen(ending) => status_of(ending)
+    :called_off(:folder_gone) => :launch_failed(folder_is_gone)
+    :called_off(:path_changed) => :launch_failed("its path now leads elsewhere")
+    :called_off(:record_not_updated) => :launch_failed(system_failed)
+  }
+}
 
 // Whether `status` says just how the system saw a command end, with its own exit code or signal.
 pub spec fn is_true_to(status: Status, ending: exec.RunResult) -> Bool {
@@ -24,7 +49,7 @@ spec fn is_true_to_stop(stopped: Stopped, ending: exec.RunResult) -> Bool {
   }
 }
 
-pub fn status_of(ending: exec.RunResult) -> Status {
+fn status_of(ending: exec.RunResult) -> Status {
   claim is_true_to(result, ending)
 
   match ending.status {
@@ -32,10 +57,8 @@ pub fn status_of(ending: exec.RunResult) -> Status {
     :killed(signal) => :killed(signal)
     :not_runnable => :launch_failed("it isn't a program, and has no #! line")
     :failed(:missing) => :launch_failed("no such program")
-    :failed(:not_folder) => :launch_failed("its folder is gone")
-    :failed(:changed) => :launch_failed("its path now leads elsewhere")
-    :failed(:busy | :canceled | :other) =>
-      :launch_failed("the system failed, and it may have begun")
+    :failed(:not_folder) => :launch_failed(folder_is_gone)
+    :failed(:busy | :canceled | :other) => :launch_failed(system_failed)
     :failed(reason) => :launch_failed("{reason}")
     :timed_out => :timed_out(how_it_stopped(ending))
     :needs_terminal => :needed_terminal(how_it_stopped(ending))

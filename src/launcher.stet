@@ -1,19 +1,24 @@
 // Starts the command for one target.
 import exec
 import io
+import ./endings { Obstacle }
 import ./job { Job }
 import ./record { Recorder }
 import ./suspension
 import ./target { Target }
 
-pub fn launch(job: Job, target: Target, edit recorder: Recorder) -> exec.StartResult {
+pub type Launch =
+  | tried(exec.StartResult)  // The system may have failed to start it, or to look at its folder.
+  | called_off(Obstacle)
+
+pub fn launch(job: Job, target: Target, edit recorder: Recorder) -> Launch {
   folder = {
     // A link may have been changed since the run began, even to a folder that has had its turn.
-    if io.real_path(target.folder) != target.real_path { return :failed(:changed) }
-    if not recorder.begin_launch(target) { return :failed(:other) }
+    if io.real_path(target.folder) != target.real_path { return :called_off(:path_changed) }
+    if not recorder.begin_launch(target) { return :called_off(:record_not_updated) }
     if target.is_real_path_closed() { copy target.folder } else { target.real_folder() }
   } catch e {
-    return :failed(if e.reason is :missing { :not_folder } else { e.reason })
+    return if e.reason is :missing { :called_off(:folder_gone) } else { :tried(:failed(e.reason)) }
   }
 
   options = exec.Start {
@@ -30,5 +35,7 @@ pub fn launch(job: Job, target: Target, edit recorder: Recorder) -> exec.StartRe
   }
 
   // A start is given up on after 30 s, even if fanfold spent them suspended.
-  suspension.put_off_during(() => exec.start(exec.any_program(job.program, job.arguments), options))
+  :tried(suspension.put_off_during(() => {
+    exec.start(exec.any_program(job.program, job.arguments), options)
+  }))
 }

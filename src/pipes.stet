@@ -17,9 +17,7 @@ pub type Pipes {
 
 pub fn Pipes.new() -> Pipes { Pipes {} }
 
-// Takes the wave's next command, even if it couldn't be started.
 pub fn Pipes.add(edit self, place: Int, started: exec.StartResult) {
-  @stopwatch.add_target()
   :started(child) = started else return
   for stream in [exec.Stream.output, :error] {
     pipe = Exec.stream(child, stream) else panic("both of a command's streams are pipes")

@@ -7,10 +7,10 @@ import system
 import tasks
 import unix { SignalKind }
 import ./capture { Capture }
-import ./endings { is_true_to, status_of }
+import ./endings { Ending, is_true_to }
 import ./job { Job }
 import ./journal { Journal }
-import ./launcher
+import ./launcher { Launch }
 import ./mask { Masker }
 import ./outcome { Outcome }
 import ./pipes { Pipes }
@@ -25,7 +25,7 @@ const grace = 5s
 const poll_interval = 10ms
 
 // What's known so far about one target's command.
-data Run { ending: exec.RunResult? = none, stdout: Capture, stderr: Capture }
+data Run { ending: Ending? = none, stdout: Capture, stderr: Capture }
 
 // If a signal cut the wave short, `outcomes` covers only the targets that had been launched.
 pub data WaveResult { outcomes: List<Outcome>, interruption: SignalKind? }
@@ -39,15 +39,24 @@ type Runner {
   interruption: SignalKind? = none,
 }
 
-// Whether each ending in `runs` was either there `earlier`, or has since come from that very child.
+// Whether each ending in `runs` was either there `earlier`, or has since come from that very
+// target.
 spec fn has_own_endings(runs: [Run], earlier: [Run]) -> Bool {
   every index, run in runs {
     if run.ending is some(ending) {
-      (index < earlier.size and earlier[index].ending == run.ending)
-        or any Children<Int>.next(_) returned some(:exited(key, seen)) {
-          key == index and seen == ending
+      (index < earlier.size and earlier[index].ending == run.ending) or match ending {
+        :seen(own) => any Children<Int>.next(_) returned some(:exited(key, seen)) {
+          key == index and seen == own
         }
+        :called_off(_) => was_called_off(index)
+      }
     }
+  }
+}
+
+spec fn was_called_off(index: Int) -> Bool {
+  any Runner.launch_when_possible(runner, _, _, _, _) returned some(:called_off(_)) {
+    runner.runs.size == index
   }
 }
 
@@ -97,11 +106,12 @@ pub fn run_wave(
   claim result.outcomes.size
     == Runner.launch_when_possible.calls.size - Int(Runner.launch_when_possible returned none)
 
-  // Each outcome's status comes from the exit of that target's own command.
+  // Each outcome's status comes from the exit of that target's own command, unless it had none.
   claim every index, outcome in result.outcomes {
-    any Children<Int>.next(_) returned some(:exited(key, ending)) {
-      key == index and is_true_to(outcome.status, ending)
-    }
+    (outcome.status is :launch_failed(_) and was_called_off(index))
+      or any Children<Int>.next(_) returned some(:exited(key, ending)) {
+        key == index and is_true_to(outcome.status, ending)
+      }
   }
 
   // The commands aren't sent any input, so they need no room to queue it.
@@ -112,8 +122,8 @@ pub fn run_wave(
     invariant Runner.launch_when_possible.calls.size == launched
       and not Runner.launch_when_possible returned none
 
-    started = runner.launch_when_possible(job, target, edit recorder, signals) else break
-    runner.add(job, target, started)
+    launch = runner.launch_when_possible(job, target, edit recorder, signals) else break
+    runner.add(job, target, launch)
 
     // A wide wave takes seconds to launch, and its first commands mustn't wait that long on a full
     // pipe while their timeouts run.
@@ -145,7 +155,7 @@ fn Runner.launch_when_possible(
   target: Target,
   edit recorder: Recorder,
   signals: SignalQueue,
-) -> exec.StartResult? {
+) -> Launch? {
   claim @runs.size == old @runs.size and has_own_endings(@runs, old @runs)
   claim if result is none { @interruption is not none }
   claim recorder.is_on() == old recorder.is_on()
@@ -177,27 +187,34 @@ fn Runner.launch_when_possible(
     last Recorder.begin_launch(_, next) returned true and identical(next, target)
   }
 
-  // A target is only left as never started if its command didn't run.
-  claim if result is none {
+  // A target is only called off, or left as never started, if its command didn't run.
+  claim if result is none | some(:called_off(_)) {
     every exec.start(_, _) returned started { started is :failed(:too_many) }
   }
 
   loop {
     @note(signals.next(wait: 0s))
     if @interruption is not none { return none }
-    started = launcher.launch(job, target, edit recorder)
-    if started is not :failed(:too_many) or @running.is_empty() { return started }
+    launch = launcher.launch(job, target, edit recorder)
+    if launch is not :tried(:failed(:too_many)) or @running.is_empty() { return launch }
     @handle_events(signals)
   }
 }
 
-fn Runner.add(edit self, job: Job, target: Target, take started: exec.StartResult) {
-  @pipes.add(@runs.size, started)
-  @timers.start(@runs.size, job.timeout, @pipes.stopwatch)
-  stop = exec.StopOptions { grace, read_after: job.linger }
-  if not @running.add(@runs.size, started, forever, stop) { panic("each index is added once") }
+fn Runner.add(edit self, job: Job, target: Target, take launch: Launch) {
+  index = @runs.size
   capture = Capture.new(Masker.new(target, job.masks), job.keep_bytes)
   @runs.push(Run { stdout: capture, stderr: capture })
+  @pipes.stopwatch.add_target()
+  match take launch {
+    :called_off(obstacle) => @runs[index].ending = :called_off(obstacle)
+    :tried(started) => {
+      @pipes.add(index, started)
+      @timers.start(index, job.timeout, @pipes.stopwatch)
+      stop = exec.StopOptions { grace, read_after: job.linger }
+      if not @running.add(index, started, forever, stop) { panic("each index is added once") }
+    }
+  }
 }
 
 // Waits for output, an exit, a timeout or a signal, and handles all that has arrived.
@@ -237,7 +254,7 @@ fn Runner.record_events(edit self) {
       :output(index, bytes) => @runs[index].stdout.add(bytes)
       :error(index, bytes) => @runs[index].stderr.add(bytes)
       :exited(index, ending) => {
-        @runs[index].ending = ending
+        @runs[index].ending = :seen(ending)
         @timers.cancel(index)
       }
       :writable(_) => {}
@@ -264,15 +281,16 @@ fn Runner.note(edit self, signal: SignalKind?) {
 }
 
 fn Run.finish(take self, is_stderr_unfinished: Bool) -> Outcome {
-  claim @ending is some(ending) and is_true_to(result.status, ending)
+  claim @ending is some(ending) and result.status == ending.status()
 
   Run { ending, stdout, stderr } = take self
   ended = ending else panic("every child has exited")
   Outcome {
-    status: status_of(ended),
+    status: ended.status(),
     stdout: stdout.finish(),
     stderr: stderr.finish(),
-    is_left_open: ended.status is :exited(_) | :killed(_)
-      and (not ended.complete or is_stderr_unfinished),
+    is_left_open: ended is :seen(seen)
+      and seen.status is :exited(_) | :killed(_)
+      and (not seen.complete or is_stderr_unfinished),
   }
 }

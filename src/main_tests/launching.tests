@@ -1,5 +1,6 @@
 // What comes of a launch that fails.
 import exec { Script }
+import io
 import system
 import tasks
 import server/scenarios { run_command, start_command }
@@ -37,5 +38,16 @@ test "a launch that may have begun the command isn't tried again" {
     expect process.wait_for_exit(2m) == 3
     expect process.stdout().contains("1 target: couldn't launch: the system failed, and it may")
     expect started_folders().size == 2
+  })
+}
+
+test "a folder is reported as gone alike, whether fanfold or the system finds that out" {
+  with_fleet([Script { steps: [:sleep(1m)] }], () => {
+    process = start_command("--first 1 srv/a srv/b srv/c -- maintain")
+    _ = tasks.sleep(30s)
+    scenarios.main_host().run_function(() => io.remove_tree("srv/b") catch e { panic("{e}") })
+    Exec.spawn.answer_next(:failed(:not_folder))
+    expect process.wait_for_exit(1m) == 1
+    expect process.stdout().contains("couldn't launch: its folder is gone\n   srv/b srv/c\n")
   })
 }
