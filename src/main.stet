@@ -116,47 +116,47 @@ fn roll_out(
   require rollout.target_count == targets.size
 
   // Before a wave starts, every earlier one has been judged, with an outcome for each target.
-  claim before runner.run_wave(_, _, _, _, _) {
+  claim before runner.run_wave(_, _, _, _) {
     Rollout.judge.calls.size == runner.run_wave.calls.size
-      and every runner.run_wave(_, earlier, _, _, _) returned ended {
+      and every runner.run_wave(_, earlier, _, _) returned ended {
         ended.outcomes.size == earlier.size
       }
   }
 
   claim before Rollout.judge(_, outcomes) {
-    last runner.run_wave(_, _, _, _, _) returned ended and ended.outcomes == outcomes
+    last runner.run_wave(_, _, _, _) returned ended and ended.outcomes == outcomes
   }
 
-  claim before runner.run_wave(launched, _, _, _, _) { identical(launched, job) }
+  claim before runner.run_wave(launched, _, _, _) { identical(launched, job) }
 
   // Each wave is in the record before it starts, and none starts once an update has failed.
-  claim before runner.run_wave(_, starting, _, _, _) {
+  claim before runner.run_wave(_, starting, _, _) {
     Recorder.begin_wave.calls.size == runner.run_wave.calls.size + 1
       and last Recorder.begin_wave(begun, size) returned true
       and size == starting.size
       and begun.is_on() == old recorder.is_on()
   }
 
-  claim before runner.run_wave(_, _, _, _, _) {
+  claim before runner.run_wave(_, _, _, _) {
     Journal.add never failed and old recorder.error is none
   }
 
   // Its own outcomes follow it there, so only targets that weren't launched are left to resume.
   claim before Recorder.end_wave(_, outcomes) {
-    last runner.run_wave(_, _, _, _, _) returned ended and ended.outcomes == outcomes
+    last runner.run_wave(_, _, _, _) returned ended and ended.outcomes == outcomes
   }
 
   claim Recorder.end_wave.calls.size == runner.run_wave.calls.size
   claim (recorder.error is none) == (old recorder.error is none and Journal.add never failed)
 
   // The targets that start are the ones that the rollout has just offered.
-  claim before runner.run_wave(_, starting, _, _, _) {
+  claim before runner.run_wave(_, starting, _, _) {
     last Rollout.next_wave(_) returned some(wave)
       and identical(starting, targets[wave.start..wave.end])
   }
 
   // An offer is used once, and is made only when all that has run is judged. So it's never stale.
-  claim before runner.run_wave(_, _, _, _, _) {
+  claim before runner.run_wave(_, _, _, _) {
     Rollout.next_wave.calls.size == runner.run_wave.calls.size + 1
   }
 
@@ -177,8 +177,8 @@ fn roll_out(
     and rollout.groups.outcomes[..old rollout.groups.outcomes.size] == old rollout.groups.outcomes
 
   // No wave starts after a signal.
-  claim before runner.run_wave(_, _, _, _, _) {
-    every runner.run_wave(_, _, _, _, _) returned ended { ended.interruption is none }
+  claim before runner.run_wave(_, _, _, _) {
+    every runner.run_wave(_, _, _, _) returned ended { ended.interruption is none }
   }
 
   while rollout.next_wave() is some(wave) {
@@ -187,10 +187,7 @@ fn roll_out(
 
     if not recorder.begin_wave(wave.size()) { break }
     io.print_error("wave {wave.number}: starting {wave.size().with_noun("target")}")
-    ended = sockets.receive_signals([:cont], resumes => {
-      runner.run_wave(job, targets[wave.start..wave.end], edit recorder, signals, resumes)
-    })
-
+    ended = runner.run_wave(job, targets[wave.start..wave.end], edit recorder, signals)
     rollout.judge(ended.outcomes)
     recorder.end_wave(ended.outcomes)
     if ended.interruption is not none { return ended.interruption }

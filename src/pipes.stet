@@ -1,18 +1,19 @@
-// Watches std/children read a wave's pipes, for two things that it doesn't report: whose output the
-// time goes on, and whether standard error was read to its end.
+// Watches std/children read a wave's pipes, for two things that it doesn't report: when each read
+// of output began, and whether standard error was read to its end.
 import exec
 import net
-import ./stopwatch { Stopwatch }
 
 // Commands are known by their place in the wave.
 data Source { place: Int, stream: exec.Stream }
+
+// A read that found a command's output, and when it began, in microseconds.
+pub data Read { place: Int, began: Int }
 
 // It stands in for Net while the pipes are read.
 pub type Pipes {
   sources: Map<net.ConnKey, Source> = Map(),
   unfinished_stderr: Set<Int> = Set(),
-  // A read that finds output begins its command's turn. Whoever handles the output has to end it.
-  pub stopwatch: Stopwatch = Stopwatch.new(),
+  reads: List<Read> = [],
 }
 
 pub fn Pipes.new() -> Pipes { Pipes {} }
@@ -29,12 +30,15 @@ pub fn Pipes.add(edit self, place: Int, started: exec.StartResult) {
 
 pub fn Pipes.is_stderr_unfinished(self, place: Int) -> Bool { @unfinished_stderr.has(place) }
 
+// Returns those since the last call, in order.
+pub fn Pipes.take_reads(edit self) -> List<Read> { replace(edit @reads, []) }
+
 pub Pipes is Net {
   fn read_some(edit self, pipe: net.Conn, edit into: List<u8>, max_bytes: Int) -> Net.read_some {
     began = Clock.monotonic_micros()
     source = @sources.get(pipe.id().key()) else panic("only the commands' pipes are read")
     answer = Net.read_some(pipe, edit into, max_bytes)
-    if answer is :ok(size) and size > 0 { @stopwatch.switch_to(source.place, began) }
+    if answer is :ok(size) and size > 0 { @reads.push(Read { place: source.place, began }) }
     if answer is :closed and source.stream is :error {
       @unfinished_stderr.swap_remove(source.place)
     }

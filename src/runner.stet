@@ -16,7 +16,7 @@ import ./outcome { Outcome }
 import ./pipes { Pipes }
 import ./record { Recorder }
 import ./target { Target }
-import ./timers { Timers }
+import ./timeouts { Timeouts }
 
 // How long a command has to clean up, between SIGTERM and SIGKILL.
 const grace = 5s
@@ -34,7 +34,7 @@ pub data WaveResult { outcomes: List<Outcome>, interruption: SignalKind? }
 type Runner {
   running: Children<Int>,
   pipes: Pipes = Pipes.new(),
-  timers: Timers,
+  timeouts: Timeouts,
   runs: List<Run> = [],
   interruption: SignalKind? = none,
 }
@@ -78,7 +78,6 @@ pub fn run_wave(
   targets: [Target],
   edit recorder: Recorder,
   signals: SignalQueue,
-  resumes: SignalQueue,
 ) -> WaveResult {
   claim result.outcomes.size <= targets.size
   claim if result.interruption is none { result.outcomes.size == targets.size }
@@ -114,8 +113,21 @@ pub fn run_wave(
       }
   }
 
+  timeouts.with_timeouts(
+    job.timeout,
+    fresh => run_commands(job, targets, edit recorder, signals, fresh),
+  )
+}
+
+fn run_commands(
+  job: Job,
+  targets: [Target],
+  edit recorder: Recorder,
+  signals: SignalQueue,
+  take timeouts: Timeouts,
+) -> WaveResult {
   // The commands aren't sent any input, so they need no room to queue it.
-  var runner = Runner { running: Children<Int>.new(0), timers: Timers.new(resumes) }
+  var runner = Runner { running: Children<Int>.new(0), timeouts }
   var last_poll = Clock.monotonic()
   for launched, target in targets {
     invariant runner.runs.size == launched and has_own_endings(runner.runs, [])
@@ -125,10 +137,10 @@ pub fn run_wave(
     launch = runner.launch_when_possible(job, target, edit recorder, signals) else break
     runner.add(job, target, launch)
 
-    // A wide wave takes seconds to launch, and its first commands mustn't wait that long on a full
-    // pipe while their timeouts run.
+    // A wide wave takes seconds to launch, and its first commands mustn't wait that long on a
+    // full pipe while their timeouts run.
     if Clock.monotonic() - last_poll >= poll_interval {
-      _ = runner.enforce_timeouts()
+      _ = runner.timeouts.enforce(edit runner.running)
       runner.read_pipes(0s)
       runner.record_events()
       last_poll = Clock.monotonic()
@@ -205,12 +217,11 @@ fn Runner.add(edit self, job: Job, target: Target, take launch: Launch) {
   index = @runs.size
   capture = Capture.new(Masker.new(target, job.masks), job.keep_bytes)
   @runs.push(Run { stdout: capture, stderr: capture })
-  @pipes.stopwatch.add_target()
   match take launch {
     :called_off(obstacle) => @runs[index].ending = :called_off(obstacle)
     :tried(started) => {
       @pipes.add(index, started)
-      @timers.start(index, job.timeout, @pipes.stopwatch)
+      @timeouts.start(index)
       stop = exec.StopOptions { grace, read_after: job.linger }
       if not @running.add(index, started, forever, stop) { panic("each index is added once") }
     }
@@ -223,7 +234,7 @@ fn Runner.handle_events(edit self, signals: SignalQueue) {
   claim if old @interruption is not none { @interruption is not none }
   claim is_received(@interruption, old @interruption, signals)
 
-  until_next = @enforce_timeouts()
+  until_next = @timeouts.enforce(edit @running)
   (_, signal) = tasks.race(() => @read_pipes(until_next), () => signals.next())
   @record_events()
   @note(signal)
@@ -232,43 +243,27 @@ fn Runner.handle_events(edit self, signals: SignalQueue) {
 // Waits until there's output or an exit to record, but no longer than `wait`.
 fn Runner.read_pipes(edit self, wait: Duration) {
   with Net = edit @pipes { tasks.limit_waits(wait, () => @running.wait()) }
-}
-
-// Times out each command whose time is up, and returns how soon to look again. `running` isn't
-// given a limit any sooner, since it would count all time.
-fn Runner.enforce_timeouts(edit self) -> Duration {
-  (overdue, until_next) = @timers.update(@pipes.stopwatch)
-  for index in overdue { @running.set_time_limit(index, 0s) }
-  until_next
+  @timeouts.note_reads(@pipes.take_reads())
 }
 
 fn Runner.record_events(edit self) {
   claim @runs.size == old @runs.size and has_own_endings(@runs, old @runs)
 
-  while @running.next() is some(event) {
-    if event is :output(index, _) | :error(index, _) {
-      @pipes.stopwatch.switch_to(index, Clock.monotonic_micros())
-    }
-
+  while @timeouts.next_event(edit @running) is some(event) {
     match event {
       :output(index, bytes) => @runs[index].stdout.add(bytes)
       :error(index, bytes) => @runs[index].stderr.add(bytes)
-      :exited(index, ending) => {
-        @runs[index].ending = :seen(ending)
-        @timers.cancel(index)
-      }
+      :exited(index, ending) => @runs[index].ending = :seen(ending)
       :writable(_) => {}
     }
   }
-
-  @pipes.stopwatch.switch_to(none, Clock.monotonic_micros())
 }
 
 // At the first signal, starts stopping every command. Their pipes are still read until they end.
 fn Runner.note(edit self, signal: SignalKind?) {
   if signal is none or @interruption is not none { return }
   @interruption = signal
-  @timers.cancel_all()
+  @timeouts.cancel_all()
   for index in 0..@runs.size {
     // A command may have ended unnoticed while others were being launched. It keeps its own status,
     // but a long `linger` mustn't hold up the report.
