@@ -25,38 +25,39 @@ const grace = 5s
 const poll_interval = 10ms
 
 // What's known so far about one target's command.
-data Run { ending: Ending? = none, stdout: Capture, stderr: Capture }
+data Command { ending: Ending? = none, stdout: Capture, stderr: Capture }
 
 // If a signal cut the wave short, `outcomes` covers only the targets that had been launched.
 pub data WaveResult { outcomes: List<Outcome>, interruption: SignalKind? }
 
-// Each part knows a target by its place in the wave.
+// Each part knows a command by its `place`, which is its target's position in the wave, from 0.
 type Runner {
   running: Children<Int>,
   pipes: Pipes = Pipes.new(),
   timeouts: Timeouts,
-  runs: List<Run> = [],
+  commands: List<Command> = [],
   interruption: SignalKind? = none,
 }
 
-// Whether each ending in `runs` was either there `earlier`, or has since come from that very
+// Whether each ending in `commands` was either there `earlier`, or has since come from that very
 // target.
-spec fn has_own_endings(runs: [Run], earlier: [Run]) -> Bool {
-  every index, run in runs {
-    if run.ending is some(ending) {
-      (index < earlier.size and earlier[index].ending == run.ending) or match ending {
-        :seen(own) => any Children<Int>.next(_) returned some(:exited(key, seen)) {
-          key == index and seen == own
+spec fn has_own_endings(commands: [Command], earlier: [Command]) -> Bool {
+  every place, command in commands {
+    if command.ending is some(ending) {
+      (place < earlier.size and earlier[place].ending == command.ending) or match ending {
+        :seen(own) => any Children<Int>.next(_) returned some(:exited(its_place, seen)) {
+          its_place == place and seen == own
         }
-        :called_off(_) => was_called_off(index)
+        :called_off(_) => was_called_off(place)
       }
     }
   }
 }
 
-spec fn was_called_off(index: Int) -> Bool {
+// A launch comes just before its command is added, so the number of commands is then its place.
+spec fn was_called_off(place: Int) -> Bool {
   any Runner.launch_when_possible(runner, _, _, _, _) returned some(:called_off(_)) {
-    runner.runs.size == index
+    runner.commands.size == place
   }
 }
 
@@ -95,8 +96,8 @@ pub fn run_wave(
     targets.get(Runner.launch_when_possible.calls.size) is some(next) and identical(target, next)
   }
 
-  claim before Children<Int>.add(_, key, _, _, _) {
-    key == Runner.launch_when_possible.calls.size - 1
+  claim before Children<Int>.add(_, place, _, _, _) {
+    place == Runner.launch_when_possible.calls.size - 1
   }
 
   claim never uses exec.start except [Runner.launch_when_possible]
@@ -106,10 +107,10 @@ pub fn run_wave(
     == Runner.launch_when_possible.calls.size - Int(Runner.launch_when_possible returned none)
 
   // Each outcome's status comes from the exit of that target's own command, unless it had none.
-  claim every index, outcome in result.outcomes {
-    (outcome.status is :launch_failed(_) and was_called_off(index))
-      or any Children<Int>.next(_) returned some(:exited(key, ending)) {
-        key == index and is_true_to(outcome.status, ending)
+  claim every place, outcome in result.outcomes {
+    (outcome.status is :launch_failed(_) and was_called_off(place))
+      or any Children<Int>.next(_) returned some(:exited(its_place, ending)) {
+        its_place == place and is_true_to(outcome.status, ending)
       }
   }
 
@@ -129,33 +130,36 @@ fn run_commands(
   // The commands aren't sent any input, so they need no room to queue it.
   var runner = Runner { running: Children<Int>.new(0), timeouts }
   var last_poll = Clock.monotonic()
-  for launched, target in targets {
-    invariant runner.runs.size == launched and has_own_endings(runner.runs, [])
-    invariant Runner.launch_when_possible.calls.size == launched
+  for place, target in targets {
+    invariant runner.commands.size == place and has_own_endings(runner.commands, [])
+    invariant Runner.launch_when_possible.calls.size == place
       and not Runner.launch_when_possible returned none
 
     launch = runner.launch_when_possible(job, target, edit recorder, signals) else break
     runner.add(job, target, launch)
 
-    // A wide wave takes seconds to launch, and its first commands mustn't wait that long on a
-    // full pipe while their timeouts run.
+    // A wide wave takes seconds to launch, and its first commands mustn't wait that long on a full
+    // pipe while their timeouts run.
     if Clock.monotonic() - last_poll >= poll_interval {
       _ = runner.timeouts.enforce(edit runner.running)
       runner.read_pipes(0s)
-      runner.record_events()
+      runner.take_events()
       last_poll = Clock.monotonic()
     }
   }
 
   while not runner.running.is_empty() {
-    invariant has_own_endings(runner.runs, [])
+    invariant has_own_endings(runner.commands, [])
 
     runner.handle_events(signals)
   }
 
-  Runner { runs, pipes, interruption, .. } = take runner
+  Runner { commands, pipes, interruption, .. } = take runner
   var outcomes = List<Outcome>()
-  for index, run in take runs { outcomes.push(run.finish(pipes.is_stderr_unfinished(index))) }
+  for place, command in take commands {
+    outcomes.push(command.finish(pipes.is_stderr_unfinished(place)))
+  }
+
   WaveResult { outcomes, interruption }
 }
 
@@ -168,7 +172,7 @@ fn Runner.launch_when_possible(
   edit recorder: Recorder,
   signals: SignalQueue,
 ) -> Launch? {
-  claim @runs.size == old @runs.size and has_own_endings(@runs, old @runs)
+  claim @commands.size == old @commands.size and has_own_endings(@commands, old @commands)
   claim if result is none { @interruption is not none }
   claim recorder.is_on() == old recorder.is_on()
   claim (recorder.error is none) == (old recorder.error is none and Journal.add never failed)
@@ -214,46 +218,46 @@ fn Runner.launch_when_possible(
 }
 
 fn Runner.add(edit self, job: Job, target: Target, take launch: Launch) {
-  index = @runs.size
+  place = @commands.size
   capture = Capture.new(Masker.new(target, job.masks), job.keep_bytes)
-  @runs.push(Run { stdout: capture, stderr: capture })
+  @commands.push(Command { stdout: capture, stderr: capture })
   match take launch {
-    :called_off(obstacle) => @runs[index].ending = :called_off(obstacle)
+    :called_off(obstacle) => @commands[place].ending = :called_off(obstacle)
     :tried(started) => {
-      @pipes.add(index, started)
-      @timeouts.start(index)
+      @pipes.add(place, started)
+      @timeouts.start(place)
       stop = exec.StopOptions { grace, read_after: job.linger }
-      if not @running.add(index, started, forever, stop) { panic("each index is added once") }
+      if not @running.add(place, started, forever, stop) { panic("each place is added once") }
     }
   }
 }
 
 // Waits for output, an exit, a timeout or a signal, and handles all that has arrived.
 fn Runner.handle_events(edit self, signals: SignalQueue) {
-  claim @runs.size == old @runs.size and has_own_endings(@runs, old @runs)
+  claim @commands.size == old @commands.size and has_own_endings(@commands, old @commands)
   claim if old @interruption is not none { @interruption is not none }
   claim is_received(@interruption, old @interruption, signals)
 
   until_next = @timeouts.enforce(edit @running)
   (_, signal) = tasks.race(() => @read_pipes(until_next), () => signals.next())
-  @record_events()
+  @take_events()
   @note(signal)
 }
 
-// Waits until there's output or an exit to record, but no longer than `wait`.
+// Waits until there's output or an exit to take, but no longer than `wait`.
 fn Runner.read_pipes(edit self, wait: Duration) {
   with Net = edit @pipes { tasks.limit_waits(wait, () => @running.wait()) }
   @timeouts.note_reads(@pipes.take_reads())
 }
 
-fn Runner.record_events(edit self) {
-  claim @runs.size == old @runs.size and has_own_endings(@runs, old @runs)
+fn Runner.take_events(edit self) {
+  claim @commands.size == old @commands.size and has_own_endings(@commands, old @commands)
 
   while @timeouts.next_event(edit @running) is some(event) {
     match event {
-      :output(index, bytes) => @runs[index].stdout.add(bytes)
-      :error(index, bytes) => @runs[index].stderr.add(bytes)
-      :exited(index, ending) => @runs[index].ending = :seen(ending)
+      :output(place, bytes) => @commands[place].stdout.add(bytes)
+      :error(place, bytes) => @commands[place].stderr.add(bytes)
+      :exited(place, ending) => @commands[place].ending = :seen(ending)
       :writable(_) => {}
     }
   }
@@ -264,22 +268,22 @@ fn Runner.note(edit self, signal: SignalKind?) {
   if signal is none or @interruption is not none { return }
   @interruption = signal
   @timeouts.cancel_all()
-  for index in 0..@runs.size {
+  for place in 0..@commands.size {
     // A command may have ended unnoticed while others were being launched. It keeps its own status,
     // but a long `linger` mustn't hold up the report.
-    if @running.child(index) is some(child) and Exec.has_ended(child) {
-      @running.set_time_limit(index, grace)
+    if @running.child(place) is some(child) and Exec.has_ended(child) {
+      @running.set_time_limit(place, grace)
     } else {
-      @running.stop(index)
+      @running.stop(place)
     }
   }
 }
 
-fn Run.finish(take self, is_stderr_unfinished: Bool) -> Outcome {
+fn Command.finish(take self, is_stderr_unfinished: Bool) -> Outcome {
   claim @ending is some(ending) and result.status == ending.status()
 
-  Run { ending, stdout, stderr } = take self
-  ended = ending else panic("every child has exited")
+  Command { ending, stdout, stderr } = take self
+  ended = ending else panic("every command has ended")
   Outcome {
     status: ended.status(),
     stdout: stdout.finish(),
