@@ -13,11 +13,15 @@ pub type Obstacle = folder_gone | path_changed | record_not_updated
 const folder_is_gone = "its folder is gone"
 const system_failed = "the system failed, and it may have begun"
 
-pub fn Ending.status(self) -> Status {
-  claim match self {
-    :seen(ending) => is_true_to(result, ending)
-    :called_off(_) => result is :launch_failed(_)
+pub spec fn Ending.agrees_with(self, status: Status) -> Bool {
+  match self {
+    :seen(ending) => is_true_to(status, ending)
+    :called_off(_) => status is :launch_failed(_)
   }
+}
+
+pub fn Ending.status(self) -> Status {
+  claim @agrees_with(result)
 
   match self {
     :seen(ending) => status_of(ending)

@@ -280,7 +280,7 @@ fn Runner.note(edit self, signal: SignalKind?) {
 }
 
 fn Command.finish(take self, is_stderr_unfinished: Bool) -> Outcome {
-  claim @ending is some(ending) and result.status == ending.status()
+  claim @ending is some(ending) and ending.agrees_with(result.status)
 
   Command { ending, stdout, stderr } = take self
   ended = ending else panic("every command has ended")
