@@ -56,7 +56,7 @@ None.
   reading ends at `--timeout` or 5 s after a signal, if either comes before `--linger`. The command
   keeps its own status.
 - A Ctrl-Z during a launch takes effect once that command has started, since a launch fails after 30 s
-  (rule 9). SIGSTOP pauses the timeouts too, but it can't be put off, so a long one may fail a launch.
+  (rule 9). SIGSTOP can't be put off, but it pauses the timeouts too.
 - A wave that a signal stopped before its first launch keeps its number, but the next one grows from
   the last that started any target.
 

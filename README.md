@@ -1,16 +1,27 @@
 # fanfold
 
-Runs one command in many folders in widening waves, folds matching outputs together, and halts when
-a wave disagrees with the earlier ones. It's for Linux.
+Fanfold is a Linux command for an engineer who has to run the same maintenance command in many local
+folders, such as those of two hundred services, and can't read two hundred outputs.
 
-    fanfold [OPTIONS] FOLDER... -- COMMAND [ARGUMENT...]
-    fanfold --record FILE [OPTIONS] FOLDER... -- COMMAND [ARGUMENT...]
-    fanfold --resume FILE [--accept TARGET]... [OPTIONS] [FOLDER...]
-    fanfold --show FILE
+It tries the command in a few folders first, and then in larger and larger *waves*. Each folder is
+called a *target*. Fanfold masks the parts of the output that are meant to vary, such as the target's
+name, and folds matching results into one group. So you read the usual result once, and see each rare
+one as its difference from that. If too many commands fail or disagree with the earlier ones, it starts
+no more waves, so that a bad change is stopped early. By default, one is too many.
 
-Build it with `stet release -o out/fanfold`, and put out/ on your PATH.
+## Building it
+You need the Stet toolchain. Run these commands at the top of this project, to build fanfold and put
+it on your PATH:
 
-## An example
+    stet release -o out/fanfold
+    export PATH="$PWD/out:$PATH"
+
+## A first run
+The examples on this page need **bash**, since a plain `sh` doesn't expand `{01..20}`. Run them in
+order, in an empty folder.
+
+This one makes twenty folders, and pretends to vacuum a database in each. One of them is locked. The
+folders go before `--`, and the command after it:
 
     mkdir svc-{01..20} && touch svc-07/locked
     fanfold --mask 'pid {number}' svc-* -- sh -c '
@@ -18,7 +29,8 @@ Build it with `stet release -o out/fanfold`, and put out/ on your PATH.
       if [ -e locked ]; then echo "database is locked" >&2; exit 1; fi
       echo "vacuumed $PWD/data.db"'
 
-Progress goes to standard error, and this report to standard output:
+The first wave has three targets, and the second has six. One of those fails, so the run halts with
+exit code 3. Progress goes to standard error, and this report to standard output:
 
     == 8 targets: exit 0
        svc-01 svc-02 svc-03 svc-04 svc-05 svc-06 svc-08 svc-09
@@ -39,6 +51,17 @@ Progress goes to standard error, and this report to standard output:
 
     Halted after 2 waves: 9 of 20 run, 1 failed (limit 0), 0 unfamiliar (limit 0).
 
+In a difference, `|` marks a line that both results have, `-` one that only the most common has, and
+`+` one that only this group has.
+
+## The command line
+Fanfold can start a run, start one and record it, go on with a recorded run, or report on one:
+
+    fanfold [OPTIONS] FOLDER... -- COMMAND [ARGUMENT...]
+    fanfold --record FILE [OPTIONS] FOLDER... -- COMMAND [ARGUMENT...]
+    fanfold --resume FILE [--accept TARGET]... [OPTIONS] [FOLDER...]
+    fanfold --show FILE
+
 The command runs in each folder with no shell and no input. FANFOLD_NAME has the folder's name, and
 FANFOLD_PATH its real path. The command starts at that path however you wrote the folder, so a script
 that's run as `./migrate` sees itself as `{path}/./migrate`.
@@ -53,7 +76,7 @@ that result.
 
 | Option | Default | Meaning |
 |-|-|-|
-| `--first N` | 3 | The size of the first wave. Targets go in the order given, and a wave's run at once |
+| `--first N` | 3 | The size of the first wave. Targets go in the order given, and those of a wave all run at once |
 | `--growth N` | 2 | How many times larger each wave is than the last |
 | `--max-wave N` | none | The most targets in one wave |
 | `--max-failures LIMIT` | 0 | Halt once the whole run has more failures than this: `3`, or `10%` of the targets run so far |
@@ -142,9 +165,7 @@ just reports. A failure can't be accepted, so raise `--max-failures` to go on pa
 - **While one fanfold is running a record,** another refuses to resume or show it. A damaged record
   is refused too.
 
-**A copy of the record knows nothing of later waves.** If you resume a copy, or one restored from a
-backup, the command runs again wherever it has run since. A record also holds the command that a
-resume will run, so only resume one that you trust.
+Resume the record itself, and never a copy of it. [Limits](#limits) says why.
 
 ## Adding folders to a run
 Give a resume the folders that were made since the run began:
@@ -177,8 +198,61 @@ target, by any spelling or link. It's also refused if one is written just as an 
 so from another directory give a longer path, such as `../east/db-01`.
 
 **A target that was renamed or moved within its disk is refused too,** whether or not it has run. The
-record knows it by its inode number, and the refusal names the earlier target.
+record knows it by its inode number, and the refusal names the earlier target. [Limits](#limits) says
+what that can miss, and what to do about a wrong refusal.
 
+## Timeouts
+One core reads and masks a whole wave's output, so a command may wait on its pipe. Time that fanfold
+spends on other targets' output doesn't count toward its `--timeout`, and nor does time that fanfold is
+suspended. All other time since its launch does, including time spent on its own output.
+
+So a command that hangs, or prints without end, is never stopped early, and is stopped late only by
+about the time spent on the others' output. A signal doesn't wait for that.
+
+Ctrl-Z suspends fanfold. The timeouts stand still until `fg` or `bg`, and the run then goes on.
+
+## Starting a service
+Send both of its streams elsewhere. The target then succeeds, and the service keeps running. Here
+`sleep 10` stands for the service:
+
+    fanfold svc-* -- sh -c 'sleep 10 >> server.log 2>&1 &'
+
+If a service still has the command's standard output or standard error after `--linger`, fanfold
+closes them, and the service usually dies of SIGPIPE when it next prints. The result then says "with
+its output left open", and is a failure whatever the command's exit code.
+
+## Limits
+### Comparing output
+- Masking a target's name can hide a real difference, as when folders `0` and `1` print `0 errors` and
+  `1 errors`.
+- `{text}` goes on past a carriage return, so it hides a warning that overwrites a progress line.
+- Only the start of a long output is kept, so a difference past `--keep`, such as a last error, shows
+  just as another hash.
+
+### Running commands
+- A script whose interpreter is missing, as with CRLF line ends, is reported as "no such program".
+- A folder that's away at its turn fails for good, and can't be added to that run when it's back.
+- A folder could be swapped for another between fanfold's last look at it and the command's start.
+- `--linger` counts all time, so a healthy background writer can fail as "left open" in a wide, busy
+  wave or across a Ctrl-Z.
+- If N commands of a wave all print without end, they're stopped after about N times the timeout.
+  `--max-wave` can limit that.
+
+### Signals
+- **Ctrl-Z doesn't pause the commands.** Those that are running go on changing their folders until
+  they end or fill a pipe. Each Ctrl-Z can also make a timeout late by about a tenth of a second.
+- A Ctrl-Z that comes just as a launch ends is lost, so press it again. That happens to about one in
+  500 of those that are pressed while commands are being launched.
+- A SIGSTOP of over 30 s in the middle of a launch may fail that target.
+- `Ctrl-\` (SIGQUIT) ends fanfold with no report, so without `--record` nothing says which targets ran.
+- After SIGKILL, even those targets of the wave that weren't launched yet are "result unknown", and
+  that run never covers them.
+
+### Records and added folders
+- **A copy of the record knows nothing of later waves.** If you resume a copy, or one restored from a
+  backup, the command runs again wherever it has run since.
+- A record holds the command that a resume will run, so only resume one that you trust.
+- A record survives a power cut only if the disk writes a sector whole or not at all.
 - **A new folder may be refused wrongly,** if it has the inode number of a target that was removed,
   remade or moved, even on another disk. Disks soon reuse those numbers. Check that it isn't that
   target. Then give it a run of its own, or replace it with a copy, which gets another number:
@@ -190,121 +264,82 @@ record knows it by its inode number, and the refusal names the earlier target.
 - **Only added folders are checked.** Whatever is at a waiting target's real path is that target, even
   a folder that has already had its turn under another name.
 
-## Timeouts
-One core reads and masks a whole wave's output, so a command may wait on its pipe. Time that fanfold
-spends on other targets' output doesn't count toward its `--timeout`, and nor does time that fanfold is
-suspended. All other time since its launch does, including time spent on its own output.
-
-So a command that hangs, or prints without end, is never stopped early, and is stopped late only by
-about the time spent on the others' output. If N commands of a wave all print without end, that
-comes to about N times the timeout, which `--max-wave` can limit. A signal doesn't wait for that.
-
-**Ctrl-Z suspends fanfold, but doesn't pause the commands.** Those that are running go on changing
-their folders until they end or fill a pipe. Their timeouts stand still until `fg` or `bg`, and the
-run then goes on. Each Ctrl-Z can make a timeout late by about a tenth of a second more.
-
-## Starting a service
-Send both of its streams elsewhere. The target then succeeds, and the service keeps running:
-
-    fanfold svc-* -- sh -c './server >> server.log 2>&1 &'
-
-If a service still has the command's standard output or standard error after `--linger`, fanfold
-closes them, and the service usually dies of SIGPIPE when it next prints. The result then says "with
-its output left open", and is a failure whatever the command's exit code.
-
-## Limits
-- Masking a target's name can hide a real difference, as when folders `0` and `1` print `0 errors` and
-  `1 errors`.
-- `{text}` goes on past a carriage return, so it hides a warning that overwrites a progress line.
-- Only the start of a long output is kept, so a difference past `--keep`, such as a last error, shows
-  just as another hash.
-- `--linger` counts all time, so a healthy background writer can fail as "left open" in a wide, busy
-  wave or across a Ctrl-Z.
-- A script whose interpreter is missing, as with CRLF line ends, is reported as "no such program".
-- A folder that's away at its turn fails for good, and can't be added to that run when it's back.
-- After SIGKILL, even those targets of the wave that weren't launched yet are "result unknown", and
-  that run never covers them.
-- A Ctrl-Z that comes just as a launch ends is lost, so press it again. That happens to about one in
-  500 of those that are pressed while commands are being launched.
-- `Ctrl-\` (SIGQUIT) ends fanfold with no report, so without `--record` nothing says which targets ran.
-
 ## What's proved
-The proofs say what can't go wrong in a run. They trust the standard library to start processes and to
-say how they ended. All of the rules below also rely on these jobs, which are only tested:
+`stet prove` checks these rules for every input. They trust the standard library to start processes
+and to say how they ended. They start from the command line as it was parsed, the output as it was
+masked and the record as it was read, and say nothing of how the report is worded or laid out.
 
-- **Reading the command line:** its options, its command, and its folders and their names.
-- **Reading and masking output.** So "the same result" means the same output once it's masked.
-- **Saving a run and reading it back,** even after a kill or a power cut. The rules take the record as
-  it was read. It's only tested that a resume or `--show` gets back the right command, folders,
-  options and results, and which results were accepted.
-- **Turning the report into text.**
-
-These are the rules:
-
-- **Every target is in exactly one of the report's lists:** the group for its own result, or the list
-  never started if fanfold didn't try to launch it. The report is made from the run as it ended.
+- **Every target is in exactly one of the report's lists.** That's the group for its own result, or
+  the list never started if fanfold didn't try to launch it. The report is made from the run as it
+  ended.
 - **Different exit statuses are never folded together.** A group holds just the targets with equal
-  results. Each result has the exit code or the signal that its own command ended with, even if the
-  command had to be stopped. The reason that's given for a failed launch is only tested.
+  results. A command that ran gives its own target the exit code or the signal that it ended with,
+  even if it had to be stopped.
 - **A wave starts only after each earlier one was judged,** with a result for every target. It
   begins with the first target that hasn't been judged, and no process is started outside a wave.
-- **Only a signal cuts a wave short,** and that fanfold then starts no more waves. Noticing every
-  signal is only tested.
+- **Every target of a wave gets a result, unless a signal cuts the wave short.** That fanfold then
+  starts no more waves.
 - **Each wave has the size that `--first`, `--growth` and `--max-wave` ask for,** unless fewer
   targets remain.
 - **Failures and unfamiliar results are counted exactly,** with the familiar result chosen as above.
   Unless a signal comes or the record can't be updated, the next wave starts exactly when targets
   remain and neither count is over its limit. With the default limits and nothing accepted, that's
-  only while every target so far has succeeded with the same result. Noticing that output was left
-  open is only tested.
+  only while every target so far has succeeded with the same result.
 - **One fanfold starts the command at most once for a target.** The targets are the record's, if it's
   a resume, and then the command line's, in order. A launch is tried again only if the system refused
-  it for a shortage, so that nothing ran. Refusing a folder that's named twice on one command line is
-  only tested.
-- **Every target gets the run's command, word for word, at its folder's real path.** It starts only
-  after fanfold has seen that the path you wrote still leads there. A folder could still be swapped
-  between that look and the start. The path you wrote is used only if the real one is found to be
-  closed to you. Finding that is only tested, and so is what a script sees as its own path.
+  it for a shortage, so that nothing ran.
+- **A command that starts is the run's own, word for word, at its target's real path.** It starts only
+  after fanfold has seen that the path you wrote still leads there. The path you wrote is used instead
+  only if fanfold found the real one closed to you.
 - **A recorded wave starts only once it has been added to the record,** with each write synced to the
   disk. None starts after an update has failed.
 - **A resume goes on just after the last target that the record says may have been launched.** It
-  locks the record before reading it. Keeping that lock is only tested, and so is the rule that no
-  target runs twice across resumes.
+  locks the record before reading it.
 - **Adding folders changes no earlier target's result,** in the resume that adds them. No added target
   has an earlier one's saved real path or saved device and inode numbers, or is written the same.
-  Nothing is launched until the record has been updated for them. Finding and saving those numbers is
-  only tested, and so is noticing a target whose disk has a new device number, or a link to one that
-  was moved.
-- **A failure is never accepted,** and `--accept` accepts only the results of the targets that it
-  names. That it does accept them is only tested.
-- **A resume that's refused launches nothing and adds nothing to the record.** `--show` starts no
-  process. That it changes no file is only tested.
-- **A run that ends by itself has the exit code in the table:** 5 if the record couldn't be updated,
-  or else 4 if the report wasn't written, and otherwise 0, 1 or 3. A refused folder or record gives 2.
-  Exit 2 for a wrong command line, and ending by a signal, are only tested.
+  Nothing is launched until the record has been updated for them.
+- **A failure is never accepted,** and `--accept` accepts no result but those of the targets that it
+  names.
+- **A resume that's refused launches nothing and adds nothing to the record,** and `--show` starts no
+  process.
+- **A run that ends by itself has the exit code in the table.** That's 5 if the record couldn't be
+  updated, or else 4 if the report wasn't written, and otherwise 0, 1 or 3. A refused folder or record
+  gives 2.
 - **Exit 0 means that every target ran and succeeded.** All of them had the same result or an accepted
   one, except for as many as `--max-unfamiliar` allows.
 
-That a valid command line does start a run, and that the run ends, is only tested.
-
 ## What's checked on every run
-That all of a wave's commands have ended before it's judged, or have been given up on after SIGKILL.
-If one hadn't, fanfold would panic.
+Fanfold checks that all of a wave's commands have ended before it's judged, or have been given up on
+after SIGKILL. If one hadn't, it would panic.
 
 ## What's only tested
-Besides the jobs named above:
+Everything else is only tested, and the proved rules rely on much of it.
 
-- **Masking,** and so whether two outputs count as the same. It's compared with a simple model on
+- **Reading the command line.** That covers its options, its command, its folders and their names,
+  refusing a folder that's named twice, and exit 2 for a mistake.
+- **Starting and ending.** It's only tested that a valid command line starts a run, and that the run
+  ends.
+- **Launching.** That covers the reason that's given for a failed launch, finding that a real path is
+  closed, and what a script sees as its own path.
+- **Masking, and so whether two outputs count as the same.** It's compared with a simple model on
   generated patterns and lines, and streams are split into generated chunks.
-- **The differences.** On generated outputs, they must give back the rare one.
-- **Draining the pipes,** and what `--timeout`, `--linger`, `--keep` and signals do. In generated
-  waves with slow pipes, each command must time out within half a second of when it's due.
-- **Ctrl-Z.** Under generated pauses, a command must get its whole timeout, and little more.
-- **Records.** One with any byte changed, or of any other size, must be refused. Surviving a power
-  cut is tested on a simulated disk, and relies on the disk writing a sector whole or not at all.
+- **Draining the pipes.** That covers what `--linger` and `--keep` do, and noticing that output was
+  left open.
+- **Timeouts and Ctrl-Z.** In generated waves with slow pipes, each command must time out within half
+  a second of when it's due. Under generated pauses, it must get its whole timeout, and little more.
+- **Signals.** That covers noticing each one, stopping the commands, and ending by that signal.
+- **Turning the report into text.** On generated outputs, the differences must give back the rare one.
+- **Saving a run and reading it back.** A resume or `--show` must get back the right command, folders,
+  options, results and accepted results, even after a kill or a simulated power cut. A record with any
+  byte changed, or of any other size, must be refused.
+- **Resuming.** It's only tested that the record stays locked, that no target runs twice across
+  resumes, that `--accept` does accept the results that it names, and that `--show` changes no file.
+- **Knowing a folder again.** That covers finding and saving its device and inode numbers, and
+  noticing a target whose disk has a new device number, or a link to one that was moved.
 
-The tests in src/main_tests/ run the whole program on a simulated machine. They compare generated runs of up to 30
-targets, and resumes that add more, with a simple model. They check that every target is accounted for
-under signals, kills, power cuts, disk faults and two resumes at once.
-The scripts in test/ run real processes in up to a thousand folders, with every exit code.
-slow/long_pause.sh, which is run by hand, suspends runs for over 30 s in the middle of their launches.
+`stet test --thorough --scripts` runs the tests. Those in src/main_tests/ run the whole program on a
+simulated machine. They compare generated runs of up to 30 targets, and resumes that add more, with a
+simple model. They also check that every target is accounted for under signals, kills, power cuts,
+disk faults and two resumes at once. The scripts in test/ run real processes in up to a thousand
+folders, with every exit code. slow/long_pause.sh, which is run by hand, suspends runs for over 30 s
+in the middle of their launches.
