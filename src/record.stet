@@ -156,14 +156,10 @@ fn parse(contents: [u8]) -> History {
 
 // How many targets the event at `index` may have launched.
 spec fn launched_by(events: [Event], index: Int) -> Int {
-  match events.get(index) {
-    some(:wave_began(size)) => match events[index + 1..].first_where(
-      later => later is not :remade(_)
-    ) {
-      some(:wave_ended(results)) => results.size
-      else => size
-    }
-    else => 0
+  some(:wave_began(size)) = events.get(index) else return 0
+  match events[index + 1..].first_where(later => later is not :remade(_)) {
+    some(:wave_ended(results)) => results.size
+    else => size
   }
 }
 
